@@ -1,0 +1,48 @@
+// The folder of scripts: which of its files count, and their order.
+import io
+import ./script { Malformed, Script }
+
+// Hidden files are left out, since editors keep their locks and drafts under such names.
+pub fn is_script_name(name: Str) -> Bool {
+  name.lower_ascii().ends_with(".sql") and not name.starts_with(".")
+}
+
+// Returns the scripts in the order that they're applied. One bad file fails the whole call, because
+// a script that was skipped would seem to have vanished.
+pub fn read_scripts(folder: Path) -> List<Script> {
+  var entries = io.list(folder).filter(entry => is_script_name(entry.name))
+  entries.sort_by(entry => order_key(entry.name))
+
+  var scripts = List<Script>()
+  for entry in entries {
+    if entry.stat.kind is not :file {
+      fail Malformed { name: entry.name, mistake: :not_regular_file }
+    }
+
+    scripts.push(script.parse(entry.name, io.read("{folder}/{entry.name}")))
+  }
+
+  scripts
+}
+
+// Makes numbers compare by value, so that 9_a.sql comes before 10_a.sql, by putting each one's
+// length in front of it. A file's name is at most 255 bytes, so three digits hold any length.
+fn order_key(name: Str) -> List<u8> {
+  var key = List<u8>()
+  for run in name.bytes.chunks_by(byte => byte.is_digit()) {
+    if run[0].is_digit() {
+      digits = run[run.skip(0, "0")..]
+      key.extend(digits.size.zero_pad(3))
+      key.extend(digits)
+    } else {
+      key.extend(run)
+    }
+  }
+
+  key
+}
+
+test "numbers in names compare by value" (a: u64, b: u64, zeros: u8) {
+  padding = "0".repeat(zeros % 4)
+  expect (order_key("v{padding}{a}_x.sql") < order_key("v{b}_x.sql")) == (a < b)
+}

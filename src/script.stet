@@ -1,0 +1,129 @@
+// A migration script, and the format of its file:
+//
+//     --! tables users, orders
+//     --! up
+//     ALTER TABLE …
+//     --! down loses data
+//     ALTER TABLE …
+import unicode
+
+pub data Script {
+  name: Text,
+  // In the form that `table_key` gives. A script that declares none may touch any table.
+  tables: List<Text>,
+  up: Section,
+  down: Section,
+}
+
+pub data Section { instructions: Text, loses_data: Bool = false }
+
+pub table Mistake    | message: Str {
+  unknown_directive  | "expected `tables NAME...`, `up [loses data]` or `down [loses data]` after `--!`"
+  repeated_directive | "this was already declared"
+  late_tables        | "`--! tables` has to come before `--! up`"
+  down_before_up     | "`--! down` has to come after `--! up`"
+  outside_section    | "only comments may come before `--! up`"
+  merge_conflict     | "there's an unresolved merge conflict"
+  no_up              | "there's no `--! up` section"
+  no_down            | "there's no `--! down` section"
+  empty_section      | "this section is empty (if there's nothing to do, say so in a comment)"
+  not_utf8           | "it isn't UTF-8 text"
+  not_regular_file   | "it isn't a regular file"
+}
+
+pub data Malformed { name: Text, mistake: Mistake, line_number: Int? = none }
+
+pub fn Malformed.message(self) -> Text {
+  place = if @line_number is some(number) { "{@name}:{number}" } else { "{@name}" }
+  "{place}: {@mistake.message}"
+}
+
+type Directive = tables(List<Text>) | up(loses_data: Bool) | down(loses_data: Bool)
+
+// A section as it's being read, and the line that began it.
+data Draft { section: Section, line_number: Int }
+
+data Parser { tables: List<Text> = [], up: Draft? = none, down: Draft? = none }
+
+pub fn parse(name: Str, contents: [u8]) -> Script {
+  text = contents.utf8() else fail Malformed { name, mistake: :not_utf8 }
+  var parser = Parser {}
+  for index, line in text.trim_prefix("\u{feff}").split_inclusive('\n') {
+    parser.add_line(line, index + 1) catch mistake {
+      fail Malformed { name, mistake, line_number: index + 1 }
+    }
+  }
+
+  up = parser.up else fail Malformed { name, mistake: :no_up }
+  down = parser.down else fail Malformed { name, mistake: :no_down }
+  Script { name, tables: parser.tables, up: up.finish(name), down: down.finish(name) }
+}
+
+fn Parser.add_line(edit self, line: Str, line_number: Int) {
+  if line.starts_with("<<<<<<< ") { fail Mistake.merge_conflict }
+  if line.trim_start().strip_prefix("--!") is some(words) {
+    @add_directive(parse_directive(words) else fail Mistake.unknown_directive, line_number)
+  } else if edit @down is some(draft) {
+    draft.section.instructions.add(line)
+  } else if edit @up is some(draft) {
+    draft.section.instructions.add(line)
+  } else if not (line.is_blank() or line.trim_start().starts_with("--")) {
+    fail Mistake.outside_section
+  }
+}
+
+fn Parser.add_directive(edit self, directive: Directive, line_number: Int) {
+  match directive {
+    :tables(tables) => {
+      if @up is not none { fail Mistake.late_tables }
+      if not @tables.is_empty() { fail Mistake.repeated_directive }
+      @tables = tables
+    }
+    :up(loses_data) => {
+      if @up is not none { fail Mistake.repeated_directive }
+      @up = Draft { section: Section { instructions: "", loses_data }, line_number }
+    }
+    :down(loses_data) => {
+      if @up is none { fail Mistake.down_before_up }
+      if @down is not none { fail Mistake.repeated_directive }
+      @down = Draft { section: Section { instructions: "", loses_data }, line_number }
+    }
+  }
+}
+
+// An empty section is usually one that hasn't been written yet, and once an empty `down` had been
+// saved, the script could never be undone.
+fn Draft.finish(self, name: Str) -> Section {
+  if @section.instructions.is_blank() {
+    fail Malformed { name, mistake: :empty_section, line_number: @line_number }
+  }
+
+  @section
+}
+
+const separators = ascii_set(" \t\r\n,;:")
+
+fn parse_directive(text: Str) -> Directive? {
+  words = text.split_in(separators).filter(word => not word.is_empty())
+  match words {
+    ["up"] => :up(false)
+    ["up", "loses", "data"] => :up(true)
+    ["down"] => :down(false)
+    ["down", "loses", "data"] => :down(true)
+    ["tables", _, ..] => {
+      var tables = words[1..].map(word => table_key(word)).sorted()
+      tables.dedup()
+      :tables(tables)
+    }
+    else => none
+  }
+}
+
+const quotes = ascii_set("\"'`[]")
+
+// Drops the case, the quotes and the schema. Taking two tables for one only costs some extra steps,
+// but taking one table for two would leave a dependent script in place.
+fn table_key(spelling: Str) -> Text {
+  (whole, after_schema) = spelling.cut_last('.')
+  unicode.name_key((after_schema else whole).trim_chars(quotes))
+}

@@ -1,0 +1,59 @@
+fn mistake_in(text: [u8]) -> Text {
+  _ = parse("a.sql", text) catch e { return "{e.line_number else 0} {e.mistake.name}" }
+  "none"
+}
+
+fn tables_in(declared: Str) -> List<Text> {
+  copy parse("a.sql", "--! tables {declared}\n--! up\nA\n--! down\nB").tables
+}
+
+test "a script has its tables, and both sections exactly as they're written" {
+  text = "-- Adds notes.\n\n--! tables users\n--! up\n A;\r\n\n-- why\n--! down loses data\nB;"
+  expect parse("a.sql", text) == Script {
+    name: "a.sql",
+    tables: ["users"],
+    up: Section { instructions: " A;\r\n\n-- why\n" },
+    down: Section { instructions: "B;", loses_data: true },
+  }
+}
+
+test "a file from Windows is read" {
+  script = parse("a.sql", "\u{feff}--! up: loses data\r\nA\r\n--! down\r\nB\r\n")
+  expect script.up == Section { instructions: "A\r\n", loses_data: true }
+}
+
+test "a table is the same however it's spelled" {
+  expect tables_in(each("users", "USERS;", `public."Users"`, "[dbo].[users]", "users,Users"))
+    == ["users"]
+  expect tables_in("Straßen, BÜCHER") == tables_in("bücher straßen")
+}
+
+test "each mistake is refused, with its line" {
+  expect mistake_in("--! up\nA\n--! down looses data\nB") == "3 unknown_directive"
+  expect mistake_in("--! tables\n--! up\nA\n--! down\nB") == "1 unknown_directive"
+  expect mistake_in("--! tables a\n--! tables b\n") == "2 repeated_directive"
+  expect mistake_in("--! up\nA\n--! up\n") == "3 repeated_directive"
+  expect mistake_in("--! up\nA\n--! down\nB\n--! down\n") == "5 repeated_directive"
+  expect mistake_in("--! up\n--! tables a\n") == "2 late_tables"
+  expect mistake_in("--! down\nB\n--! up\nA") == "1 down_before_up"
+  expect mistake_in("A\n--! up\nA\n--! down\nB") == "1 outside_section"
+  expect mistake_in("--! up\n<<<<<<< HEAD\nA\n--! down\nB") == "2 merge_conflict"
+  expect mistake_in("") == "0 no_up"
+  expect mistake_in("--! up\nA\n-- down\nB") == "0 no_down"
+  expect mistake_in("--! up\n\n--! down\nB") == "1 empty_section"
+  expect mistake_in("--! up\nA\n--! down\n") == "3 empty_section"
+  expect mistake_in([0xff]) == "0 not_utf8"
+}
+
+test "damaged input is read or refused, and a mark for lost data isn't missed" (
+  position: u16,
+  new_byte: u8?,
+) {
+  var input = copy "--! tables a.\"b\"\n--! up\nA\n--! down loses data\nB\n".bytes
+  index = Int(position) % input.size
+  if new_byte is some(byte) { input[index] = byte } else { input.truncate(index) }
+  script = parse("a.sql", input) catch _ { return }
+
+  // A new line break can only move the mark into the instructions.
+  expect script.down.loses_data or new_byte == '\n'
+}
