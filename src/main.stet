@@ -3,6 +3,7 @@ import cli
 import io
 import ./folder
 import ./output { complain, say }
+import ./plan
 import ./script { Malformed }
 
 // Keeps a development database in step with a folder of migration scripts.
@@ -12,14 +13,14 @@ data Options {
 }
 
 type Action =
-  | status  // list the scripts in order
+  | status  // list the steps that are planned
 
 Options is cli.Cli { scripts as "--scripts FOLDER", action as "COMMAND" }
 
 fn run(options: Options) {
   scripts: Path = options.scripts?.path() else "migrations"
   match options.action {
-    :status => for script in folder.read_scripts(scripts) { say(script.name) }
+    :status => for step in plan.steps([], folder.read_scripts(scripts)) { say(step.title()) }
   }
 }
 

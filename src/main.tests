@@ -14,7 +14,7 @@ test "scripts are listed in order, and other files are left out" {
     }
 
     expect run_command("status")
-      == CommandResult { stdout: "09_a.sql\n9_a.sql\n10_b.sql\n11_c.SQL\n" }
+      == CommandResult { stdout: "apply 09_a.sql\napply 9_a.sql\napply 10_b.sql\napply 11_c.SQL\n" }
   })
 }
 

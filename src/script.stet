@@ -17,6 +17,11 @@ pub data Script {
 
 pub data Section { instructions: Text, loses_data: Bool = false }
 
+// If this is true of two scripts, the later one depends on the earlier.
+pub fn are_related(a: Script, b: Script) -> Bool {
+  a.tables.is_empty() or b.tables.is_empty() or a.tables.any(name => b.tables.has(name))
+}
+
 pub table Mistake    | message: Str {
   unknown_directive  | "expected `tables NAME...`, `up [loses data]` or `down [loses data]` after `--!`"
   repeated_directive | "this was already declared"

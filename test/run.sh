@@ -4,4 +4,4 @@ set -eu
 
 mkdir migrations
 printf '%s\n' '--! up' 'A' '--! down' 'B' > migrations/1.sql
-test "$("$PROGRAM" status)" = 1.sql
+test "$("$PROGRAM" status)" = "apply 1.sql"
