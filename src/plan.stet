@@ -6,6 +6,8 @@ pub type Direction = apply | undo
 pub data Step { direction: Direction, script: Script }
 
 pub fn Step.section(self) -> read Section {
+  claim result == if @direction is :undo { @script.down } else { @script.up }
+
   match @direction {
     :apply => @script.up
     :undo => @script.down
@@ -19,17 +21,117 @@ data Plan { undo: List<Size>, apply: List<Size> }
 
 // `applied` is in the order that its scripts were applied, and `wanted` in the folder's order.
 pub fn steps(applied: [Script], wanted: [Script]) -> List<Step> {
+  // What's undone is the script as it was applied, and what's applied is the folder's.
+  claim every step in result {
+    if step.direction is :undo { applied.has(step.script) } else { wanted.has(step.script) }
+  }
+
+  // A script is only undone after all the later ones that depend on it.
+  claim every index, step in result {
+    if step.direction is :undo {
+      any at in 0..applied.size {
+        applied[at] == step.script and every later in at + 1..applied.size {
+          if are_related(applied[at], applied[later]) {
+            has_step(result[..index], :undo, applied[later])
+          }
+        }
+      }
+    }
+  }
+
+  // Every wanted script is applied, unless it was already and isn't undone. (No script is in a
+  // ledger twice, but if one were, a copy could stay while its twin was undone.)
+  claim every script in wanted {
+    has_step(result, :apply, script) or any at in 0..applied.size {
+      applied[at] == script and (has_twin(applied, at) or not has_step(result, :undo, script))
+    }
+  }
+
+  // All the undoing comes first.
+  claim every at in 1..result.size {
+    if result[at].direction is :undo { result[at - 1].direction is :undo }
+  }
+
+  // Every script that was edited or has vanished is undone.
+  claim every script in applied { wanted.has(script) or has_step(result, :undo, script) }
+
+  // A database that's in step is left alone.
+  claim if applied == wanted { result.is_empty() }
+
   plan = compare(applied, wanted)
   undoing = plan.undo.reversed().map(at => Step { direction: :undo, script: applied[at] })
   applying = plan.apply.map(at => Step { direction: :apply, script: wanted[at] })
   undoing + applying
 }
 
+spec fn has_step(planned: [Step], direction: Direction, script: Script) -> Bool {
+  any step in planned { step.direction == direction and step.script == script }
+}
+
+spec fn has_twin(scripts: [Script], at: Int) -> Bool {
+  any other in 0..scripts.size { other != at and scripts.get(other) == scripts.get(at) }
+}
+
+spec fn rises_below(positions: [Size], end: Int) -> Bool {
+  (every at in positions { at < end }) and every j in 0..positions.size {
+    every i in 0..j { positions[i] < positions[j] }
+  }
+}
+
 // An applied script stays if it's still wanted as it is, nothing that it depends on is being
 // undone, and nothing that it would depend on has yet to be applied.
 fn compare(applied: [Script], wanted: [Script]) -> Plan {
+  claim rises_below(result.undo, applied.size) and rises_below(result.apply, wanted.size)
+
+  // The scripts that stay are the wanted ones that aren't to be applied.
+  claim every at in 0..applied.size { result.undo.has(at) or wanted.has(applied[at]) }
+  claim every at in 0..wanted.size {
+    result.apply.has(at)
+      or any kept in 0..applied.size { applied[kept] == wanted[at] and not result.undo.has(kept) }
+  }
+
+  // No script stays when one that it depends on is undone, or has yet to be applied.
+  claim every undone in result.undo {
+    every later in undone + 1..applied.size {
+      if are_related(applied[undone], applied[later]) { result.undo.has(later) }
+    }
+  }
+
+  claim every added in result.apply {
+    every later in added + 1..wanted.size {
+      if are_related(wanted[added], wanted[later]) { result.apply.has(later) }
+    }
+  }
+
+  claim if applied == wanted { result.undo.is_empty() and result.apply.is_empty() }
+
   var undo = List<Size>(), apply = List<Size>.filled_by(wanted.size, at => at)
   for position, script in applied {
+    invariant rises_below(undo, position) and rises_below(apply, wanted.size)
+    invariant every at in 0..position { undo.has(at) or wanted.has(applied[at]) }
+    invariant every at in 0..wanted.size {
+      apply.has(at)
+        or any kept in 0..position { applied[kept] == wanted[at] and not undo.has(kept) }
+    }
+
+    invariant every undone in undo {
+      every later in undone + 1..position {
+        if are_related(applied[undone], applied[later]) { undo.has(later) }
+      }
+    }
+
+    invariant every added in apply {
+      every later in added + 1..wanted.size {
+        if are_related(wanted[added], wanted[later]) { apply.has(later) }
+      }
+    }
+
+    invariant if applied == wanted {
+      undo.is_empty()
+        and apply.size == wanted.size - position
+        and every i in 0..apply.size { apply[i] == position + i }
+    }
+
     if apply.find_where(at => wanted[at] == script) is some(found)
         and not undo.any(at => are_related(applied[at], script))
         and not apply[..found].any(at => are_related(wanted[at], script)) {

@@ -19,6 +19,10 @@ pub data Section { instructions: Text, loses_data: Bool = false }
 
 // If this is true of two scripts, the later one depends on the earlier.
 pub fn are_related(a: Script, b: Script) -> Bool {
+  // Two scripts are only unrelated if both declare their tables, and no table is in both.
+  claim result
+    == (a.tables.size == 0 or b.tables.size == 0 or any name in b.tables { a.tables.has(name) })
+
   a.tables.is_empty() or b.tables.is_empty() or a.tables.any(name => b.tables.has(name))
 }
 
