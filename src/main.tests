@@ -1,20 +1,70 @@
-// These tests run the real main on a simulated machine.
-import server/scenarios { CommandResult, run_command, write_file }
+// These tests run the real main on a simulated machine. Its command, `db`, talks to a database that
+// checks the rules at every call, and that outlasts the machine's crashes.
+import io
+import tasks
+import server/scenarios { CommandResult, remove_file, run_command, write_file }
 
-with scenarios
+port Database {
+  // Returns the command's exit code.
+  execute(instructions: Str) -> u8
+}
 
-fn with_tool(scene: fn()) { scenarios.run(main, autostart: false, scene) }
+// A change is named by its table's letter and a version, as in a1.
+shared type FakeDatabase { changes: List<Text> = [], history: List<Text> = [] }
+
+FakeDatabase is Database {
+  fn execute(edit self, instructions: Str) -> u8 {
+    @history.push(instructions.trim())
+    match instructions.words().list() {
+      ["make", change] => {
+        expect not @changes.has(change)  // No step is ever repeated.
+        @changes.push(change)
+      }
+      ["drop", change] => {
+        // A change is dropped by its own instructions, after the later ones to its table.
+        expect @changes.last_where(other => other[0] == change[0]) is some(last) and last == change
+        @changes.retain(other => other != change)
+      }
+      ["exit", code] => return u8(code.to_int() else panic("it's a number"))
+      else => panic("the instructions were garbled: {instructions}")
+    }
+
+    0
+  }
+}
+
+with scenarios, Database = FakeDatabase {}
+
+// Takes a second before its change and another after, so that a test can interrupt it in either.
+fn db(_program: Str) -> u8 {
+  instructions = io.read_stdin() catch _ { return 2 }
+  _ = tasks.sleep(1s)
+  code = Database.execute(instructions.utf8_lossy())
+  _ = tasks.sleep(1s)
+  code
+}
+
+fn with_tool(scene: fn()) {
+  scenarios.run(main, autostart: false, other_programs: db, scene)
+}
+
+fn write_script(name: Str, change: Str, up: Str = "up", down: Str = "down") {
+  write_file(
+    "migrations/{name}.sql",
+    "--! tables {change[..1]}\n--! {up}\nmake {change}\n--! {down}\ndrop {change}\n",
+  )
+}
+
+fn history() -> Text { Database.history.join(", ") }
 
 test "scripts are listed in order, and other files are left out" {
   with_tool(() => {
-    for name in [
-      "10_b.sql", "11_c.SQL", "9_a.sql", "09_a.sql", ".#9_a.sql", "9_a.sql~", "old/1.sql",
-    ] {
+    for name in ["10.sql", "11.SQL", "9.sql", "09.sql", ".#9.sql", "9.sql~", "old/1.sql"] {
       write_file("migrations/{name}", "--! up\nA\n--! down\nB\n")
     }
 
-    expect run_command("status")
-      == CommandResult { stdout: "apply 09_a.sql\napply 9_a.sql\napply 10_b.sql\napply 11_c.SQL\n" }
+    expect run_command("status").stdout.replace("planned: apply ", "")
+      == "09.sql\n9.sql\n10.sql\n11.SQL\n"
   })
 }
 
@@ -26,5 +76,65 @@ test "a missing folder or a malformed script is an error" {
     write_file("db/1.sql", "--! up\nA\n")
     expect run_command("status --scripts db")
       == CommandResult { exit_code: 1, stderr: "instep: 1.sql: there's no `--! down` section\n" }
+  })
+}
+
+test "edited and vanished scripts are undone with their originals, and others are spared" {
+  with_tool(() => {
+    for name, change in ["a1", "b1", "a2", "c1"] { write_script("{name}", change) }
+    expect run_command("sync db").exit_code == 0
+
+    write_script("0", "a9")
+    remove_file("migrations/3.sql")
+    expect run_command("status").stdout == """
+      applied: 0.sql
+      applied: 1.sql
+      applied: 2.sql
+      applied: 3.sql
+      planned: undo 3.sql
+      planned: undo 2.sql
+      planned: undo 0.sql
+      planned: apply 0.sql
+      planned: apply 2.sql
+
+      """
+    expect run_command("sync db").exit_code == 0
+    expect run_command("sync db") == CommandResult { stdout: "in step: 3 scripts applied\n" }
+    expect history()
+      == "make a1, make b1, make a2, make c1, drop c1, drop a2, drop a1, make a9, make a2"
+  })
+}
+
+test "nothing is undone while a script is malformed, or the folder is missing" {
+  with_tool(() => {
+    write_script("1", "a1")
+    expect run_command("sync db").exit_code == 0
+    expect run_command("--scripts elsewhere sync db").exit_code == 1
+    write_file("migrations/1.sql", "--! up\nmake a")
+    expect run_command("sync db").exit_code == 1
+    expect history() == "make a1"
+  })
+}
+
+test "a step that fails is uncertain, and holds up all the others" {
+  with_tool(() => {
+    write_file("migrations/1.sql", "--! up\nexit 7\n--! down\ndrop a1\n")
+    write_script("2", "b1")
+    expect run_command("sync db").exit_code == 4
+
+    write_script("1", "a1")
+    again = run_command("sync db")
+    expect again.exit_code == 4
+    expect again.stdout.starts_with("uncertain: apply 1.sql: the command exited with 7\n")
+    expect history() == "exit 7"
+  })
+}
+
+test "it pauses before a step that loses data" {
+  with_tool(() => {
+    write_script("1", "a1", down: "down loses data")
+    write_script("2", "a2", up: "up loses data")
+    expect run_command("sync db").exit_code == 3
+    expect history() == "make a1"
   })
 }

@@ -1,7 +1,33 @@
 #!/bin/sh
-# Tests the built program, $PROGRAM. It runs in an empty folder.
+# Tests the built program, $PROGRAM, with real files and processes. It runs in an empty folder.
 set -eu
 
-mkdir migrations
-printf '%s\n' '--! up' 'A' '--! down' 'B' > migrations/1.sql
-test "$("$PROGRAM" status)" = "apply 1.sql"
+# expect_exit CODE ARGUMENT...: runs instep, and leaves what it printed in the file out.
+expect_exit() {
+  expected=$1
+  shift
+  code=0
+  "$PROGRAM" "$@" > out 2>&1 || code=$?
+  [ "$code" = "$expected" ] || { echo "$*: exited with $code, not $expected: $(cat out)"; exit 1; }
+}
+
+expect_text() {
+  grep -qF -- "$2" "$1" || { echo "expected '$2' in $1, but got: $(cat "$1")"; exit 1; }
+}
+
+# script NAME UP DOWN: the database is a folder, and the instructions are for sh.
+script() { printf '%s\n' '--! up' "$2" '--! down' "$3" > "migrations/$1.sql"; }
+
+mkdir migrations db
+script 1 'echo "$INSTEP_DIRECTION $INSTEP_SCRIPT" > db/one' 'rm db/one'
+
+# A command that can't be started leaves nothing uncertain.
+expect_exit 1 sync no-such-program
+expect_text out "changed nothing: can't run no-such-program"
+expect_exit 0 sync sh -e
+expect_text db/one 'apply 1.sql'
+
+# A command that leaves its work running in the background hasn't finished the step.
+script 2 'sleep 60 &' 'true'
+expect_exit 4 sync sh -e
+expect_text out 'left a process running'

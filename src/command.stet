@@ -1,0 +1,61 @@
+// Runs the user's command on one step's instructions.
+import cli
+import exec
+import io
+import ./ledger { Ledger }
+import ./plan { Step }
+
+pub data UserCommand { program: cli.Setting, arguments: List<Text> }
+
+pub type Ending =
+  | exited(Int)
+  | not_started(Text)  // It certainly never ran.
+  | cut_short(Text)    // It may have done any part of its work.
+
+// How long a process that the command leaves behind has to exit, before it's killed.
+const leftover_grace = 2s
+
+fn input_file(ledger: Ledger) -> Path { "{ledger.folder}/step.sql" }
+
+pub fn run(command: UserCommand, ledger: Ledger, step: Step) -> Ending {
+  // The input is a file and not a pipe, which a crash could cut off in the middle of a statement.
+  io.save(input_file(ledger), step.section().instructions, durable: false) catch e {
+    return :not_started(e.unquoted())
+  }
+
+  lock = match Exec.from_file(ledger.lock.file, 0) {
+    :ok(lent) => lent
+    :failed(cause) => return :not_started("the lock couldn't be shared: {cause}")
+  }
+
+  options = exec.Start {
+    input: :file(input_file(ledger), :read),
+    output: :inherit,
+    error: :inherit,
+    // If instep is killed, the whole tree is too, and holds the ledger's lock until it's gone. So
+    // nobody can resolve a step that's still running.
+    group: :tree(leftover_grace),
+    extra_fds: [lock.id()],
+    env: [
+      exec.Variable { name: "INSTEP_SCRIPT", value: step.script.name },
+      exec.Variable { name: "INSTEP_DIRECTION", value: step.direction.name },
+    ],
+  }
+
+  program = exec.any_program(command.program.setting(), command.arguments)
+  ending_of(exec.run(program, options) catch e { e.result }, command.program.text())
+}
+
+fn ending_of(run: exec.RunResult, program: Str) -> Ending {
+  match run.status {
+    :exited(0) if not run.complete =>
+      :cut_short("the command left a process running, which was killed")
+    :exited(code) => :exited(code)
+    :killed(signal) => :cut_short("the command was killed by signal {signal}")
+    :needs_terminal => :cut_short("the command was stopped when it tried to use the terminal")
+    :timed_out | :too_large | :canceled => :cut_short("the command was stopped")
+    :failed(:busy | :canceled | :other) => :cut_short("the command may or may not have started")
+    :failed(cause) => :not_started("can't run {program}: {cause}")
+    :not_runnable => :not_started("can't run {program}: it isn't a program")
+  }
+}
