@@ -39,6 +39,10 @@ pub fn create_if_missing(folder: Path) {
 
 pub fn Ledger.open(folder: Path, wait: Duration) -> Ledger {
   lock = io.lock("{folder}/records/", wait)
+
+  // A process that was killed may have left a change that's visible, but not yet durable.
+  io.sync("{folder}/records")
+
   var entries = List<Entry>()
   for name in io.list_names("{folder}/records") {
     // A save that's interrupted leaves a hidden file.

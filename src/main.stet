@@ -2,11 +2,10 @@
 import cli
 import io
 import ./command { UserCommand }
-import ./folder
 import ./follow { Outcome, Setup }
-import ./ledger { Damaged, Ledger }
-import ./output { complain, say }
-import ./plan
+import ./ledger { Damaged, Presence }
+import ./output { complain }
+import ./requests { Refused }
 import ./script { Malformed }
 
 // Keeps a development database in step with a folder of migration scripts.
@@ -17,8 +16,11 @@ data Options {
 }
 
 type Action =
-  | sync(Following)  // bring the database in step once
-  | status           // show what's applied, and the steps that are planned
+  | sync(Following)     // bring the database in step once
+  | status              // show what's applied, and the steps that are planned
+  | show(script: Text)  // print a script as it was when it was applied
+  // say whether an uncertain script is applied or undone
+  | resolve(script: Text, presence: Presence)
 
 data Following {
   program: cli.Setting,  // runs the instructions on its standard input
@@ -46,26 +48,14 @@ fn sync(scripts: Path, state: Path, following: Following) -> u8 {
   exit_code(outcome)
 }
 
-fn status(scripts: Path, state: Path) {
-  var applied = List<script.Script>()
-  if io.exists(state) {
-    records = Ledger.open(state, forever)
-    if records.uncertain() is some(uncertain) { return output.describe(:uncertain(uncertain)) }
-    applied = records.scripts()
-  }
-
-  for each in applied { say("applied: {each.name}") }
-  for step in plan.steps(applied, folder.read_scripts(scripts)) {
-    say("planned: {step.title()}{if step.section().loses_data { " (loses data)" } else { "" }}")
-  }
-}
-
 fn run(options: Options) -> u8 {
   scripts: Path = options.scripts?.path() else "migrations"
   state: Path = options.state?.path() else ".instep"
   match options.action {
     :sync(following) => return sync(scripts, state, following)
-    :status => status(scripts, state)
+    :status => requests.status(scripts, state)
+    :show(name) => requests.show(state, name)
+    :resolve(name, presence) => requests.resolve(state, name, presence)
   }
 
   0
@@ -77,6 +67,7 @@ fn main() -> u8 {
     complain(match failure {
       Malformed(e) => e.message()
       Damaged(e) => "{e.file} is damaged: {e.reason}"
+      Refused(e) => e.message
       io.Error(e) => e.unquoted()
     })
 

@@ -2,7 +2,9 @@
 // checks the rules at every call, and that outlasts the machine's crashes.
 import io
 import tasks
-import server/scenarios { CommandResult, remove_file, run_command, write_file }
+import server/scenarios {
+  CommandResult, kill, power_loss, remove_file, run_command, start_command, wait, write_file,
+}
 
 port Database {
   // Returns the command's exit code.
@@ -136,5 +138,73 @@ test "it pauses before a step that loses data" {
     write_script("2", "a2", up: "up loses data")
     expect run_command("sync db").exit_code == 3
     expect history() == "make a1"
+  })
+}
+
+test "the saved original can be shown after its file is gone" {
+  with_tool(() => {
+    write_script("1", "a1")
+    expect run_command("sync db").exit_code == 0
+    remove_file("migrations/1.sql")
+    expect run_command("show 1.sql").stdout == "--! tables a\n--! up\nmake a1\n--! down\ndrop a1\n"
+    expect run_command("show 2.sql")
+      == CommandResult { exit_code: 1, stderr: "instep: 2.sql isn't applied\n" }
+  })
+}
+
+test "a step that a crash interrupts is uncertain until the user resolves it" {
+  with_tool(() => {
+    write_script("1", "a1")
+    has_run = each(false, true)
+    _ = start_command("sync db")
+    wait(if has_run { 2s } else { 900ms })
+    if each(false, true) { power_loss() } else { kill() }
+
+    for command in ["sync db", "status"] {
+      expect run_command(command).stdout.starts_with("uncertain: apply 1.sql: it was interrupted\n")
+    }
+
+    expect history() == if has_run { "make a1" } else { "" }
+    expect run_command("resolve 2.sql applied").stderr == "instep: 2.sql isn't uncertain\n"
+    expect run_command("resolve 1.sql {if has_run { "applied" } else { "undone" }}").exit_code == 0
+    expect run_command("resolve 1.sql undone").exit_code == 1
+    expect run_command("sync db").exit_code == 0
+    expect history() == "make a1"
+  })
+}
+
+test "a step can't be resolved while it's running" {
+  with_tool(() => {
+    for name in 0..4 { write_script("{name}", "a{name}") }
+    syncing = start_command("sync db")
+    wait(1s)
+    expect run_command("resolve 0.sql undone").stderr.contains("steps are running")
+    expect syncing.wait_for_exit(1m) == 0
+  })
+}
+
+// Does as a careful user would: looks at the database, and says what's there.
+fn resolve_truthfully() {
+  status = run_command("status").stdout
+  uncertain = status.lines().first_where(line => line.starts_with("uncertain:")) else return
+  name = uncertain.words().list()[2].trim_suffix(":")
+  (_, some(after)) = run_command("show {name}").stdout.cut_text("make ") else panic("it has an up")
+  presence = if Database.changes.has(after[..2]) { "applied" } else { "undone" }
+  expect run_command("resolve {name} {presence}").exit_code == 0
+}
+
+test "whatever fails during a switch of tasks, no step is repeated or lost" {
+  set_time_limit(120s)
+  with_tool(() => {
+    write_script("1", "a1")
+    write_script("2", "a2")
+    expect run_command("sync db").exit_code == 0
+
+    write_script("1", "a3")
+    _ = simulate(() => run_command("sync db"))
+    _ = run_command("sync db")
+    resolve_truthfully()
+    expect run_command("sync db").exit_code == 0
+    expect history() == "make a1, make a2, drop a2, drop a1, make a3, make a2"
   })
 }

@@ -1,4 +1,5 @@
 // What the user sees. Names come from files that others wrote, so control characters are replaced.
+import io
 import printf
 import system
 import ./follow { Outcome }
@@ -9,13 +10,23 @@ pub fn say(line: Str) {
   _ = Stdout.flush()
 }
 
+// Prints the exact bytes, since they may be piped to a database.
+pub fn print_file(text: Str) { io.write_stdout(text) }
+
 pub fn complain(message: Str) { Log.line("instep: {system.unquoted_line(message)}") }
 
 pub fn describe(outcome: Outcome) {
   match outcome {
     :in_step(count) => say("in step: {count.with_noun("script", "scripts")} applied")
     :paused(step) => say("paused: {step.title()} loses data")
-    :uncertain(uncertain) => say("uncertain: {uncertain.step.title()}: {uncertain.reason}")
+    :uncertain(uncertain) => {
+      name = uncertain.step.script.name
+      say("uncertain: {uncertain.step.title()}: {uncertain.reason}")
+      say("  Look at the database, and finish or reverse the step by hand if it's half done.")
+      say("  For its instructions, run: instep show {name}")
+      say("  If the database has the script's changes, run: instep resolve {name} applied")
+      say("  If it has none of them, run: instep resolve {name} undone")
+    }
     :not_done(step, reason) => complain("{step.title()} changed nothing: {reason}")
   }
 }

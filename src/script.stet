@@ -26,6 +26,16 @@ pub fn are_related(a: Script, b: Script) -> Bool {
   a.tables.is_empty() or b.tables.is_empty() or a.tables.any(name => b.tables.has(name))
 }
 
+// Returns a file that parses as this script.
+pub fn Script.file_text(self) -> Text {
+  header = if @tables.is_empty() { "" } else { "--! tables {@tables.join(", ")}\n" }
+  header + @up.file_text("up") + @down.file_text("down")
+}
+
+fn Section.file_text(self, title: Str) -> Text {
+  "--! {title}{if @loses_data { " loses data" } else { "" }}\n{@instructions}"
+}
+
 pub table Mistake    | message: Str {
   unknown_directive  | "expected `tables NAME...`, `up [loses data]` or `down [loses data]` after `--!`"
   repeated_directive | "this was already declared"

@@ -17,6 +17,13 @@ test "a script has its tables, and both sections exactly as they're written" {
   }
 }
 
+test "a script is written back as it was read" {
+  header = each("", "--! tables a, b\n")
+  mark = each("", " loses data")
+  text = "{header}--! up{mark}\n A;\r\n\n--! down{mark}\nB;"
+  expect parse("a.sql", text).file_text() == text
+}
+
 test "a file from Windows is read" {
   script = parse("a.sql", "\u{feff}--! up: loses data\r\nA\r\n--! down\r\nB\r\n")
   expect script.up == Section { instructions: "A\r\n", loses_data: true }

@@ -31,3 +31,26 @@ expect_text db/one 'apply 1.sql'
 script 2 'sleep 60 &' 'true'
 expect_exit 4 sync sh -e
 expect_text out 'left a process running'
+expect_exit 0 resolve 2.sql undone
+
+# wait_for TEST...: waits up to twenty seconds for the test to pass.
+wait_for() {
+  for _ in $(seq 200); do
+    if "$@"; then return; fi
+    sleep 0.1
+  done
+  echo "still not true: $*"
+  exit 1
+}
+
+# When instep is killed, so is all that its command started, before the step can be resolved.
+script 2 'setsid sleep 60 & echo $! > db/pid; wait' 'true'
+"$PROGRAM" sync sh -e > log &
+instep=$!
+wait_for test -s db/pid
+kill -KILL $instep
+expect_exit 4 sync sh -e
+expect_text out 'uncertain: apply 2.sql: it was interrupted'
+if kill -0 "$(cat db/pid)" 2> /dev/null; then echo "the command outlived instep"; exit 1; fi
+expect_exit 0 resolve 2.sql applied
+expect_exit 0 sync sh -e

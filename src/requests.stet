@@ -1,0 +1,50 @@
+// What a user can ask or tell instep, even while another copy is following the folder.
+import io
+import ./folder
+import ./ledger { Ledger, Presence, Uncertain }
+import ./output { say }
+import ./plan
+import ./script { Script }
+
+pub data Refused { message: Text }
+
+fn open_ledger(state: Path) -> Ledger {
+  Ledger.open(state, 5s) catch io.Error { reason: :busy, .. } {
+    fail Refused { message: "steps are running, so try again when they've ended" }
+  }
+}
+
+pub fn status(scripts: Path, state: Path) {
+  var applied = List<Script>(), uncertain: Uncertain? = none
+  if io.exists(state) {
+    ledger = open_ledger(state)
+    (applied, uncertain) = (ledger.scripts(), ledger.uncertain())
+  }
+
+  for script in applied {
+    if uncertain?.step.script != script { say("applied: {script.name}") }
+  }
+
+  // There's no plan until it's known what the database has.
+  if uncertain is some(found) { return output.describe(:uncertain(found)) }
+  for step in plan.steps(applied, folder.read_scripts(scripts)) {
+    say("planned: {step.title()}{if step.section().loses_data { " (loses data)" } else { "" }}")
+  }
+}
+
+pub fn show(state: Path, name: Str) {
+  applied = open_ledger(state).scripts()
+  saved = applied.first_where(script => script.name == name)
+    else fail Refused { message: "{name} isn't applied" }
+  output.print_file(saved.file_text())
+}
+
+pub fn resolve(state: Path, name: Str, presence: Presence) {
+  var ledger = open_ledger(state)
+  if ledger.uncertain()?.step.script.name != name {
+    fail Refused { message: "{name} isn't uncertain" }
+  }
+
+  ledger.conclude(presence)
+  say("resolved: {name} is {presence.name}")
+}
