@@ -5,7 +5,15 @@ import io
 import ./ledger { Ledger }
 import ./plan { Step }
 
-pub data UserCommand { program: cli.Setting, arguments: List<Text> }
+pub data UserCommand {
+  program: cli.Setting,
+  arguments: List<Text>,
+  // The exit codes by which it says that it failed, and left the database as it was.
+  rollback_codes: List<RollbackCode>,
+}
+
+// A shell uses the higher codes for a program that was killed, which may not have rolled back.
+pub type RollbackCode = Int where 1 <= it <= 127
 
 pub type Ending =
   | exited(Int)

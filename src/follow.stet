@@ -1,9 +1,9 @@
 // Brings the database in step with the folder, one recorded step at a time.
-import ./command { UserCommand }
+import ./command { Ending, RollbackCode, UserCommand }
 import ./folder
-import ./ledger { Ledger, Presence, Uncertain }
+import ./ledger { Ledger, Uncertain }
 import ./output { say }
-import ./plan { Step }
+import ./plan { Direction, Step }
 
 pub data Setup { scripts: Path, state: Path, command: UserCommand }
 
@@ -31,25 +31,41 @@ pub fn run_pass(setup: Setup) -> Outcome {
 fn take_step(setup: Setup, edit ledger: Ledger, step: Step) -> Outcome? {
   say(step.title())
   ledger.begin(step)
-  (before, after): (Presence, Presence) = if step.direction is :apply {
-    (:undone, :applied)
-  } else {
-    (:applied, :undone)
+  ending = command.run(setup.command, ledger, step)
+  match judge(ending, step.direction, setup.command.rollback_codes) {
+    :done => {
+      ledger.conclude(if step.direction is :apply { :applied } else { :undone })
+      none
+    }
+    :not_done(reason) => {
+      ledger.conclude(if step.direction is :apply { :undone } else { :applied })
+      :not_done(step, reason)
+    }
+    :uncertain(reason) => {
+      ledger.explain(reason)
+      :uncertain(Uncertain { step, reason })
+    }
+  }
+}
+
+type Verdict = done | not_done(Text) | uncertain(Text)
+
+// A failed undo is left to the user even if it was rolled back, because no edit can mend the saved
+// instructions, and resolving the step is the only way past them.
+fn judge(ending: Ending, direction: Direction, rollback_codes: [RollbackCode]) -> Verdict {
+  claim (result is :done) == (ending is :exited(0))
+
+  // A step can only be tried again unasked if it never started, or the command said it rolled back.
+  claim if result is :not_done(_) {
+    ending is :not_started(_) or any code in rollback_codes { ending == :exited(code) }
   }
 
-  reason = match command.run(setup.command, ledger, step) {
-    :exited(0) => {
-      ledger.conclude(after)
-      return none
-    }
-    :not_started(reason) => {
-      ledger.conclude(before)
-      return :not_done(step, reason)
-    }
-    :exited(code) => "the command exited with {code}"
-    :cut_short(reason) => reason
+  match ending {
+    :exited(0) => :done
+    :exited(code) if direction is :apply and rollback_codes.any(listed => listed == code) =>
+      :not_done("the command exited with {code}")
+    :exited(code) => :uncertain("the command exited with {code}")
+    :not_started(reason) => :not_done(reason)
+    :cut_short(reason) => :uncertain(reason)
   }
-
-  ledger.explain(reason)
-  :uncertain(Uncertain { step, reason })
 }

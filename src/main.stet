@@ -1,7 +1,7 @@
 // The command line.
 import cli
 import io
-import ./command { UserCommand }
+import ./command { RollbackCode, UserCommand }
 import ./follow { Outcome, Setup }
 import ./ledger { Damaged, Presence }
 import ./output { complain }
@@ -23,7 +23,8 @@ type Action =
   | resolve(script: Text, presence: Presence)
 
 data Following {
-  program: cli.Setting,  // runs the instructions on its standard input
+  rolled_back: List<RollbackCode>,  // an exit code that means it failed and changed nothing
+  program: cli.Setting,             // runs the instructions on its standard input
   arguments: cli.Rest,
 }
 
@@ -31,7 +32,9 @@ Options is cli.Cli {
   scripts as "--scripts FOLDER", state as "--state FOLDER", action as "COMMAND"
 }
 
-Following is cli.Cli { program as "PROGRAM", arguments as "ARGUMENT" }
+Following is cli.Cli {
+  rolled_back as "--rolled-back CODE", program as "PROGRAM", arguments as "ARGUMENT"
+}
 
 table exit_code(outcome: Outcome) -> u8 {
   :in_step(_)     => 0
@@ -41,7 +44,12 @@ table exit_code(outcome: Outcome) -> u8 {
 }
 
 fn sync(scripts: Path, state: Path, following: Following) -> u8 {
-  command = UserCommand { program: following.program, arguments: following.arguments.texts() }
+  command = UserCommand {
+    program: following.program,
+    arguments: following.arguments.texts(),
+    rollback_codes: following.rolled_back,
+  }
+
   ledger.create_if_missing(state)
   outcome = follow.run_pass(Setup { scripts, state, command })
   output.describe(outcome)

@@ -132,6 +132,36 @@ test "a step that fails is uncertain, and holds up all the others" {
   })
 }
 
+test "a script that was rolled back is tried again, and any other failure is uncertain" {
+  with_tool(() => {
+    write_file("migrations/1.sql", "--! up\nexit 3\n--! down\ndrop a1\n")
+    expect run_command("sync --rolled-back 3 db") == CommandResult {
+      exit_code: 1,
+      stdout: "apply 1.sql\n",
+      stderr: "instep: apply 1.sql changed nothing: the command exited with 3\n",
+    }
+
+    write_file("migrations/1.sql", "--! up\nexit 2\n--! down\ndrop a1\n")
+    expect run_command("sync --rolled-back 3 db").exit_code == 4
+    expect run_command("sync --rolled-back {each(0, 137)} db").exit_code == 2
+    expect history() == "exit 3, exit 2"
+  })
+}
+
+test "saved undo instructions that are wrong can be got past by hand" {
+  with_tool(() => {
+    write_file("migrations/1.sql", "--! up\nmake a1\n--! down\nexit 3\n")
+    expect run_command("sync --rolled-back 3 db").exit_code == 0
+    write_script("1", "a1")
+    expect run_command("sync --rolled-back 3 db").exit_code == 4
+
+    expect Database.execute("drop a1") == 0
+    expect run_command("resolve 1.sql undone").exit_code == 0
+    expect run_command("sync --rolled-back 3 db").exit_code == 0
+    expect history() == "make a1, exit 3, drop a1, make a1"
+  })
+}
+
 test "it pauses before a step that loses data" {
   with_tool(() => {
     write_script("1", "a1", down: "down loses data")
