@@ -1,4 +1,5 @@
 // Brings the database in step with the folder, one recorded step at a time.
+import ./approval
 import ./command { Ending, RollbackCode, UserCommand }
 import ./folder
 import ./ledger { Ledger, Uncertain }
@@ -16,11 +17,18 @@ pub type Outcome =
 
 pub fn run_pass(setup: Setup) -> Outcome {
   var ledger = Ledger.open(setup.state, forever)
+  approved = approval.collect(ledger)
   if ledger.uncertain() is some(uncertain) { return :uncertain(uncertain) }
 
   wanted = folder.read_scripts(setup.scripts)
-  for step in plan.steps(ledger.scripts(), wanted) {
-    if step.section().loses_data { return :paused(step) }
+  for index, step in plan.steps(ledger.scripts(), wanted) {
+    // An approval was given for the database as it then was, so it lapses if another step comes
+    // first.
+    if step.section().loses_data and not (index == 0 and approved == step) {
+      approval.ask(ledger, step)
+      return :paused(step)
+    }
+
     if take_step(setup, edit ledger, step) is some(outcome) { return outcome }
   }
 

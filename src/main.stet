@@ -16,9 +16,10 @@ data Options {
 }
 
 type Action =
-  | sync(Following)     // bring the database in step once
-  | status              // show what's applied, and the steps that are planned
-  | show(script: Text)  // print a script as it was when it was applied
+  | sync(Following)      // bring the database in step once
+  | status               // show what's applied, and the steps that are planned
+  | approve(code: Text)  // allow the paused step to lose data
+  | show(script: Text)   // print a script as it was when it was applied
   // say whether an uncertain script is applied or undone
   | resolve(script: Text, presence: Presence)
 
@@ -62,6 +63,7 @@ fn run(options: Options) -> u8 {
   match options.action {
     :sync(following) => return sync(scripts, state, following)
     :status => requests.status(scripts, state)
+    :approve(code) => requests.approve(state, code)
     :show(name) => requests.show(state, name)
     :resolve(name, presence) => requests.resolve(state, name, presence)
   }

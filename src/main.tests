@@ -162,12 +162,79 @@ test "saved undo instructions that are wrong can be got past by hand" {
   })
 }
 
-test "it pauses before a step that loses data" {
+// Returns the command that a pause told the user to run.
+fn approval_in(printed: Str) -> Text {
+  (_, some(after)) = printed.cut_text("To go on, run: instep ") else panic("no pause in {printed}")
+  after.lines()[0]
+}
+
+fn sync_until_paused() -> Text {
+  paused = run_command("sync db")
+  expect paused.exit_code == 3
+  approval_in(paused.stdout)
+}
+
+test "it pauses before each step that loses data, until that step is approved" {
   with_tool(() => {
-    write_script("1", "a1", down: "down loses data")
+    write_script("1", "a1")
     write_script("2", "a2", up: "up loses data")
-    expect run_command("sync db").exit_code == 3
+    write_script("3", "a3", up: "up loses data")
+    first = sync_until_paused()
+    expect run_command("sync db").stdout
+      == "paused: apply 2.sql loses data\n  | make a2\n  To go on, run: instep {first}\n"
+    expect run_command("approve 2.sql").exit_code == 1
     expect history() == "make a1"
+
+    expect run_command(first) == CommandResult { stdout: "approved: apply 2.sql\n" }
+    second = sync_until_paused()
+    expect run_command(first).exit_code == 1
+    expect history() == "make a1, make a2"
+
+    expect run_command(second).exit_code == 0
+    expect run_command("sync db").exit_code == 0
+    expect history() == "make a1, make a2, make a3"
+  })
+}
+
+test "an undo's mark is the saved one, and an approval is good for one run" {
+  with_tool(() => {
+    for _ in 0..2 {
+      write_script("1", "a1", down: "down loses data")
+      expect run_command("sync db").exit_code == 0
+      write_script("1", "a1")
+      expect run_command(sync_until_paused()).exit_code == 0
+      expect run_command("sync db").exit_code == 0
+    }
+
+    expect history() == "make a1, drop a1, make a1, drop a1, make a1, drop a1, make a1"
+  })
+}
+
+test "an approval doesn't cover an edit of the step" {
+  with_tool(() => {
+    write_script("1", "a1", up: "up loses data")
+    approve = sync_until_paused()
+    expect run_command(approve).exit_code == 0
+    write_script("1", "a2", up: "up loses data")
+    expect sync_until_paused() != approve
+    expect history() == ""
+  })
+}
+
+test "an approval lapses if the step isn't the next to run" {
+  with_tool(() => {
+    write_script("2", "a1", up: "up loses data")
+    expect run_command(sync_until_paused()).exit_code == 0
+    if each(false, true) {
+      write_script("1", "b1")
+    } else {
+      remove_file("migrations/2.sql")
+      expect run_command("sync db").exit_code == 0
+      write_script("2", "a1", up: "up loses data")
+    }
+
+    _ = sync_until_paused()
+    expect not Database.changes.has("a1")
   })
 }
 
@@ -236,5 +303,20 @@ test "whatever fails during a switch of tasks, no step is repeated or lost" {
     resolve_truthfully()
     expect run_command("sync db").exit_code == 0
     expect history() == "make a1, make a2, drop a2, drop a1, make a3, make a2"
+  })
+}
+
+test "whatever fails, one approval never starts a step twice" {
+  set_time_limit(120s)
+  with_tool(() => {
+    write_file("migrations/1.sql", "--! up loses data\nexit 3\n--! down\ndrop a1\n")
+    expect run_command(sync_until_paused()).exit_code == 0
+    _ = simulate(() => run_command("sync --rolled-back 3 db"))
+    for _ in 0..2 {
+      _ = run_command("resolve 1.sql undone")
+      _ = run_command("sync --rolled-back 3 db")
+    }
+
+    expect Database.history.size <= 1
   })
 }

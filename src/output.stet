@@ -2,6 +2,7 @@
 import io
 import printf
 import system
+import ./approval
 import ./follow { Outcome }
 
 // Flushes each line, so that it comes before whatever a command prints next.
@@ -18,7 +19,14 @@ pub fn complain(message: Str) { Log.line("instep: {system.unquoted_line(message)
 pub fn describe(outcome: Outcome) {
   match outcome {
     :in_step(count) => say("in step: {count.with_noun("script", "scripts")} applied")
-    :paused(step) => say("paused: {step.title()} loses data")
+    :paused(step) => {
+      say("paused: {step.title()} loses data")
+      for line in step.section().instructions.trim().lines() {
+        say("  | {line.replace("\t", "  ")}")
+      }
+
+      say("  To go on, run: instep approve {approval.code_of(step)}")
+    }
     :uncertain(uncertain) => {
       name = uncertain.step.script.name
       say("uncertain: {uncertain.step.title()}: {uncertain.reason}")

@@ -1,9 +1,11 @@
 // Works out the steps from the scripts that were applied to the ones that are wanted.
+import json { Json }
 import ./script { Script, Section, are_related }
 
 pub type Direction = apply | undo
 
 pub data Step { direction: Direction, script: Script }
+pub Step is Json
 
 pub fn Step.section(self) -> read Section {
   claim result == if @direction is :undo { @script.down } else { @script.up }

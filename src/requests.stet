@@ -1,5 +1,6 @@
 // What a user can ask or tell instep, even while another copy is following the folder.
 import io
+import ./approval
 import ./folder
 import ./ledger { Ledger, Presence, Uncertain }
 import ./output { say }
@@ -28,7 +29,13 @@ pub fn status(scripts: Path, state: Path) {
   // There's no plan until it's known what the database has.
   if uncertain is some(found) { return output.describe(:uncertain(found)) }
   for step in plan.steps(applied, folder.read_scripts(scripts)) {
-    say("planned: {step.title()}{if step.section().loses_data { " (loses data)" } else { "" }}")
+    mark = if step.section().loses_data {
+      " (loses data, code {approval.code_of(step)})"
+    } else {
+      ""
+    }
+
+    say("planned: {step.title()}{mark}")
   }
 }
 
@@ -37,6 +44,12 @@ pub fn show(state: Path, name: Str) {
   saved = applied.first_where(script => script.name == name)
     else fail Refused { message: "{name} isn't applied" }
   output.print_file(saved.file_text())
+}
+
+pub fn approve(state: Path, code: Str) {
+  step = approval.grant(open_ledger(state), code)
+    else fail Refused { message: "no step with the code {code} is waiting for approval" }
+  say("approved: {step.title()}")
 }
 
 pub fn resolve(state: Path, name: Str, presence: Presence) {
