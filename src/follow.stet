@@ -1,27 +1,43 @@
 // Brings the database in step with the folder, one recorded step at a time.
 import ./approval
 import ./command { Ending, RollbackCode, UserCommand }
-import ./folder
 import ./ledger { Ledger, Uncertain }
 import ./output { say }
 import ./plan { Direction, Step }
+import ./watcher { Snapshot, Watcher }
 
-pub data Setup { scripts: Path, state: Path, command: UserCommand }
+pub data Setup { scripts: Path, state: Path, quiet_time: Duration, command: UserCommand }
 
 // How a pass over the folder ended.
 pub type Outcome =
   | in_step(script_count: Size)
   | paused(Step)
   | uncertain(Uncertain)
+  | unreadable(Text)
   | not_done(Step, reason: Text)  // The step failed, and left the database as it was.
 
-pub fn run_pass(setup: Setup) -> Outcome {
+// Returns none if the task is canceled.
+pub fn sync(setup: Setup) -> Outcome? {
+  var watcher = Watcher(setup.scripts, setup.quiet_time)
+  loop {
+    snapshot = try watcher.settle()
+    if run_pass(setup, snapshot, edit watcher) is some(outcome) { return outcome }
+  }
+}
+
+// Returns none if the folder changes meanwhile, which makes the rest of the plan out of date.
+fn run_pass(setup: Setup, snapshot: Snapshot, edit watcher: Watcher) -> Outcome? {
   var ledger = Ledger.open(setup.state, forever)
   approved = approval.collect(ledger)
   if ledger.uncertain() is some(uncertain) { return :uncertain(uncertain) }
+  wanted = match snapshot {
+    :scripts(scripts) => scripts
+    :unreadable(reason) => return :unreadable(reason)
+  }
 
-  wanted = folder.read_scripts(setup.scripts)
   for index, step in plan.steps(ledger.scripts(), wanted) {
+    if watcher.has_changed() { return none }
+
     // An approval was given for the database as it then was, so it lapses if another step comes
     // first.
     if step.section().loses_data and not (index == 0 and approved == step) {
@@ -32,7 +48,7 @@ pub fn run_pass(setup: Setup) -> Outcome {
     if take_step(setup, edit ledger, step) is some(outcome) { return outcome }
   }
 
-  :in_step(wanted.size)
+  if watcher.has_changed() { none } else { :in_step(wanted.size) }
 }
 
 // Returns none if the step was done.

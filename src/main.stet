@@ -24,22 +24,27 @@ type Action =
   | resolve(script: Text, presence: Presence)
 
 data Following {
+  settle: QuietTime = 500ms,        // how long the folder has to be unchanged
   rolled_back: List<RollbackCode>,  // an exit code that means it failed and changed nothing
   program: cli.Setting,             // runs the instructions on its standard input
   arguments: cli.Rest,
 }
+
+type QuietTime = Duration where it >= 0s
 
 Options is cli.Cli {
   scripts as "--scripts FOLDER", state as "--state FOLDER", action as "COMMAND"
 }
 
 Following is cli.Cli {
+  settle as "--settle DURATION"
   rolled_back as "--rolled-back CODE", program as "PROGRAM", arguments as "ARGUMENT"
 }
 
 table exit_code(outcome: Outcome) -> u8 {
   :in_step(_)     => 0
   :not_done(_, _) => 1
+  :unreadable(_)  => 1
   :paused(_)      => 3
   :uncertain(_)   => 4
 }
@@ -52,7 +57,8 @@ fn sync(scripts: Path, state: Path, following: Following) -> u8 {
   }
 
   ledger.create_if_missing(state)
-  outcome = follow.run_pass(Setup { scripts, state, command })
+  outcome =
+    follow.sync(Setup { scripts, state, quiet_time: following.settle, command }) else return 1
   output.describe(outcome)
   exit_code(outcome)
 }

@@ -254,7 +254,7 @@ test "a step that a crash interrupts is uncertain until the user resolves it" {
     write_script("1", "a1")
     has_run = each(false, true)
     _ = start_command("sync db")
-    wait(if has_run { 2s } else { 900ms })
+    wait(if has_run { 2s } else { 1s })
     if each(false, true) { power_loss() } else { kill() }
 
     for command in ["sync db", "status"] {
@@ -318,5 +318,34 @@ test "whatever fails, one approval never starts a step twice" {
     }
 
     expect Database.history.size <= 1
+  })
+}
+
+test "nothing runs until the folder has settled" {
+  with_tool(() => {
+    write_script("1", "a0")
+    syncing = start_command("sync --settle 3s db")
+    for version in 1..=5 {
+      wait(2s)
+      write_script("1", "a{version}")
+    }
+
+    wait(2900ms)
+    expect syncing.stdout() == ""
+    wait(300ms)
+    expect syncing.stdout() == "apply 1.sql\n"
+    expect syncing.wait_for_exit(1m) == 0 and history() == "make a5"
+  })
+}
+
+test "a change during a step lets it finish, and replaces the rest of the plan" {
+  with_tool(() => {
+    write_script("1", "a1")
+    write_script("2", "b1")
+    syncing = start_command("sync db")
+    wait(1s)
+    write_script("1", "a2")
+    remove_file("migrations/2.sql")
+    expect syncing.wait_for_exit(1m) == 0 and history() == "make a1, drop a1, make a2"
   })
 }

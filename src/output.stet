@@ -35,6 +35,7 @@ pub fn describe(outcome: Outcome) {
       say("  If the database has the script's changes, run: instep resolve {name} applied")
       say("  If it has none of them, run: instep resolve {name} undone")
     }
+    :unreadable(reason) => complain(reason)
     :not_done(step, reason) => complain("{step.title()} changed nothing: {reason}")
   }
 }

@@ -54,3 +54,18 @@ expect_text out 'uncertain: apply 2.sql: it was interrupted'
 if kill -0 "$(cat db/pid)" 2> /dev/null; then echo "the command outlived instep"; exit 1; fi
 expect_exit 0 resolve 2.sql applied
 expect_exit 0 sync sh -e
+
+# A script that's still open for writing isn't read, however long its writer stalls.
+"$PROGRAM" sync --settle 2s sh -e > log &
+instep=$!
+is_watching() { grep -qs "^inotify wd" "/proc/$instep/fdinfo/"*; }
+wait_for is_watching
+exec 3> migrations/3.sql
+printf '%s\n' '--! up' 'touch db/three' '--! down' 'true' >&3
+wait_for grep -q 'still being written: 3.sql' log
+test ! -e db/three
+echo 'rm db/three' >&3
+exec 3>&-
+wait $instep
+expect_exit 0 show 3.sql
+expect_text out 'rm db/three'

@@ -1,0 +1,154 @@
+// Notices changes to the scripts, and waits for them to end.
+//
+// inotify reports a change at once, and says when a file that was written to is closed. The folder
+// is also listed regularly, for what inotify misses: a folder that comes back after it was removed,
+// a path that now leads somewhere else, or a change made from another machine.
+import io
+import system
+import tasks
+import unix { Change, Watch }
+import ./folder
+import ./output { say }
+import ./script { Malformed, Script }
+
+const listing_interval = 1s
+
+// What the folder held once it had settled.
+pub type Snapshot = scripts(List<Script>) | unreadable(Text)
+
+pub type Watcher {
+  scripts: Path,
+  quiet_time: Duration,
+  inotify: unix.Watcher,
+  scripts_watch: Int? = none,
+  listing: List<(Text, io.Stat)>? = none,  // This is none if the folder can't be listed.
+  listed_at: MonotonicTime,
+  changed_at: MonotonicTime,
+  is_changed: Bool = true,  // since the last snapshot
+  open_for_writing: Set<Text> = Set(),
+}
+
+pub fn Watcher.new(scripts: Path, quiet_time: Duration) -> Watcher {
+  inotify = match Watch.open() {
+    :ok(opened) => opened
+    :failed(reason) => fail io.error(scripts, reason)
+  }
+
+  now = Clock.monotonic()
+  var watcher = Watcher { scripts, quiet_time, inotify, listed_at: now, changed_at: now }
+  watcher.list_folder()
+  watcher
+}
+
+// Waits until no script has changed for the quiet time, and none is being written. Returns none if
+// the task is canceled.
+pub fn Watcher.settle(edit self) -> Snapshot? {
+  var has_explained = false
+  while not tasks.is_canceled() {
+    time_left = @quiet_time - (Clock.monotonic() - @changed_at)
+    if time_left > 0s {
+      @poll(min(time_left, listing_interval))
+    } else if not @open_for_writing.is_empty() {
+      if not has_explained {
+        say("waiting: still being written: {@open_for_writing.keys().join(", ")}")
+      }
+
+      has_explained = true
+      @poll(listing_interval)
+    } else {
+      @is_changed = false
+      snapshot = take_snapshot(@scripts)
+
+      // A change during the reading could have left it with some of each version of the folder.
+      @list_folder()
+      if not @has_changed() { return snapshot }
+    }
+  }
+
+  none
+}
+
+// Whether the last snapshot is out of date.
+pub fn Watcher.has_changed(edit self) -> Bool {
+  @poll(1ms)
+  @is_changed
+}
+
+fn take_snapshot(scripts: Path) -> Snapshot {
+  :scripts(folder.read_scripts(scripts) catch failure {
+    return :unreadable(match failure {
+      Malformed(e) => e.message()
+      io.Error(e) => e.unquoted()
+    })
+  })
+}
+
+fn Watcher.poll(edit self, wait: Duration) {
+  changes = match tasks.limit_waits(wait, () => Watch.read(@inotify)) {
+    :ok(changes) => changes
+    :timed_out | :canceled => []
+    :failed(reason) => fail io.error(@scripts, reason)
+    :malformed => fail io.error(@scripts, :other)
+  }
+
+  for change in changes { @handle(change) }
+  if @changed_at > @listed_at or Clock.monotonic() - @listed_at >= listing_interval {
+    @list_folder()
+  }
+}
+
+fn Watcher.handle(edit self, change: Change) {
+  name = system.decode_file_name(change.name)
+  is_ours = @scripts_watch == change.id
+  if change.kind is :events_lost or (is_ours and change.kind is :watch_ended) {
+    @open_for_writing.clear()
+    @note_change()
+  } else if is_ours and folder.is_script_name(name) {
+    match change.kind {
+      :written => _ = @open_for_writing.add(name)
+      :closed_after_write | :removed | :moved_away | :moved_here =>
+        _ = @open_for_writing.swap_remove(name)
+      :created | :metadata_changed | :watch_ended | :events_lost | :unreadable => {}
+    }
+
+    @note_change()
+  }
+}
+
+fn Watcher.list_folder(edit self) {
+  @renew_watch()
+  listing = list_scripts(@scripts)
+  if listing != @listing { @note_change() }
+  @listing = listing
+  @listed_at = Clock.monotonic()
+}
+
+// The failure isn't lost, since the next snapshot meets it too.
+fn list_scripts(scripts: Path) -> List<(Text, io.Stat)>? {
+  entries = io.list(scripts) catch _ { return none }
+  entries
+    .filter(entry => folder.is_script_name(entry.name))
+    .map(entry => (copy entry.name, entry.stat))
+}
+
+// Adding a folder that's already watched gives the same id, so another id means another folder.
+fn Watcher.renew_watch(edit self) {
+  id: Int? = match Watch.add(@inotify, @scripts) {
+    :ok(id) => id
+    :failed(:missing | :not_folder | :denied) => none
+    :failed(reason) => fail io.error(@scripts, reason)
+  }
+
+  if id == @scripts_watch { return }
+
+  // This fails if the old folder is gone, and then so is its watch.
+  if @scripts_watch is some(old_id) { _ = Watch.remove(@inotify, old_id) }
+  @scripts_watch = id
+  @open_for_writing.clear()
+  @note_change()
+}
+
+fn Watcher.note_change(edit self) {
+  @is_changed = true
+  @changed_at = Clock.monotonic()
+}
