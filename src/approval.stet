@@ -17,13 +17,12 @@ pub fn code_of(step: Step) -> Text { codec.hex(sha256.sha256(json.encode(step))[
 
 pub fn ask(ledger: Ledger, step: Step) { save_pause(ledger, Pause { step, is_approved: false }) }
 
-// Returns the step that's now approved, or none if there's no pause with this code.
-pub fn grant(ledger: Ledger, code: Str) -> Step? {
+pub fn paused_step(ledger: Ledger, code: Str) -> Step? {
   pause = try read_pause(ledger)
-  if code_of(pause.step) != code { return none }
-  save_pause(ledger, Pause { step: pause.step, is_approved: true })
-  pause.step
+  if code_of(pause.step) == code { pause.step } else { none }
 }
+
+pub fn grant(ledger: Ledger, step: Step) { save_pause(ledger, Pause { step, is_approved: true }) }
 
 // Ends the pause, and returns its step if that was approved. The approval is gone from the disk
 // before anyone can act on it, so not even a crash lets it count twice.

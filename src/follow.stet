@@ -18,7 +18,25 @@ pub type Outcome =
 
 // Returns none if the task is canceled.
 pub fn sync(setup: Setup) -> Outcome? {
-  var watcher = Watcher(setup.scripts, setup.quiet_time)
+  var watcher = start(setup)
+  catch_up(setup, edit watcher)
+}
+
+// Runs until the task is canceled.
+pub fn watch(setup: Setup, report: fn(Outcome)) {
+  var watcher = start(setup)
+  while catch_up(setup, edit watcher) is some(outcome) {
+    report(outcome)
+    watcher.wait_for_news()
+  }
+}
+
+fn start(setup: Setup) -> Watcher {
+  ledger.create_if_missing(setup.state)
+  Watcher(setup.scripts, setup.state, setup.quiet_time)
+}
+
+fn catch_up(setup: Setup, edit watcher: Watcher) -> Outcome? {
   loop {
     snapshot = try watcher.settle()
     if run_pass(setup, snapshot, edit watcher) is some(outcome) { return outcome }

@@ -7,6 +7,7 @@ import ./ledger { Damaged, Presence }
 import ./output { complain }
 import ./requests { Refused }
 import ./script { Malformed }
+import ./watcher
 
 // Keeps a development database in step with a folder of migration scripts.
 data Options {
@@ -16,6 +17,7 @@ data Options {
 }
 
 type Action =
+  | watch(Following)     // keep the database in step until stopped
   | sync(Following)      // bring the database in step once
   | status               // show what's applied, and the steps that are planned
   | approve(code: Text)  // allow the paused step to lose data
@@ -33,12 +35,16 @@ data Following {
 type QuietTime = Duration where it >= 0s
 
 Options is cli.Cli {
-  scripts as "--scripts FOLDER", state as "--state FOLDER", action as "COMMAND"
+  scripts as "--scripts FOLDER"
+  state as "--state FOLDER"
+  action as "COMMAND"
 }
 
 Following is cli.Cli {
   settle as "--settle DURATION"
-  rolled_back as "--rolled-back CODE", program as "PROGRAM", arguments as "ARGUMENT"
+  rolled_back as "--rolled-back CODE"
+  program as "PROGRAM"
+  arguments as "ARGUMENT"
 }
 
 table exit_code(outcome: Outcome) -> u8 {
@@ -49,16 +55,18 @@ table exit_code(outcome: Outcome) -> u8 {
   :uncertain(_)   => 4
 }
 
-fn sync(scripts: Path, state: Path, following: Following) -> u8 {
+fn Following.setup(self, scripts: Path, state: Path) -> Setup {
   command = UserCommand {
-    program: following.program,
-    arguments: following.arguments.texts(),
-    rollback_codes: following.rolled_back,
+    program: @program,
+    arguments: @arguments.texts(),
+    rollback_codes: @rolled_back,
   }
 
-  ledger.create_if_missing(state)
-  outcome =
-    follow.sync(Setup { scripts, state, quiet_time: following.settle, command }) else return 1
+  Setup { scripts, state, quiet_time: @settle, command }
+}
+
+fn sync(setup: Setup) -> u8 {
+  outcome = follow.sync(setup) else return 1
   output.describe(outcome)
   exit_code(outcome)
 }
@@ -67,7 +75,9 @@ fn run(options: Options) -> u8 {
   scripts: Path = options.scripts?.path() else "migrations"
   state: Path = options.state?.path() else ".instep"
   match options.action {
-    :sync(following) => return sync(scripts, state, following)
+    :watch(following) =>
+      follow.watch(following.setup(scripts, state), outcome => output.describe(outcome))
+    :sync(following) => return sync(following.setup(scripts, state))
     :status => requests.status(scripts, state)
     :approve(code) => requests.approve(state, code)
     :show(name) => requests.show(state, name)
@@ -84,6 +94,7 @@ fn main() -> u8 {
       Malformed(e) => e.message()
       Damaged(e) => "{e.file} is damaged: {e.reason}"
       Refused(e) => e.message
+      watcher.Problem(problem) => problem.message
       io.Error(e) => e.unquoted()
     })
 

@@ -349,3 +349,117 @@ test "a change during a step lets it finish, and replaces the rest of the plan" 
     expect syncing.wait_for_exit(1m) == 0 and history() == "make a1, drop a1, make a2"
   })
 }
+
+test "a watcher follows edits, and carries on after a mistake or a pause" {
+  with_tool(() => {
+    watching = start_command("watch --rolled-back 3 db")
+    wait(5s)
+    write_file("migrations/1.sql", "--! up\nexit 3\n--! down\ndrop a1\n")
+    wait(20s)
+    write_script("1", "a1", down: "down loses data")
+    wait(5s)
+    write_script("1", "a2")
+    wait(20s)
+    expect history() == "exit 3, make a1"
+
+    expect run_command(approval_in(watching.stdout())).exit_code == 0
+    wait(20s)
+    expect history() == "exit 3, make a1, drop a1, make a2"
+    expect watching.stdout().ends_with("undo 1.sql\napply 1.sql\nin step: 1 script applied\n")
+    expect watching.stderr() == """
+      instep: migrations: no such file or folder
+      instep: apply 1.sql changed nothing: the command exited with 3
+
+      """
+  })
+}
+
+test "a pause ends by itself if the user switches back" {
+  with_tool(() => {
+    write_script("1", "a1", down: "down loses data")
+    watching = start_command("watch db")
+    wait(5s)
+    remove_file("migrations/1.sql")
+    wait(5s)
+    write_script("1", "a1", down: "down loses data")
+    wait(5s)
+    expect run_command(approval_in(watching.stdout())).exit_code == 1
+    expect watching.stdout().ends_with("in step: 1 script applied\n") and history() == "make a1"
+  })
+}
+
+test "a watcher goes on once an uncertain step is resolved" {
+  with_tool(() => {
+    write_file("migrations/1.sql", "--! up\nexit 1\n--! down\ndrop a1\n")
+    _ = start_command("watch db")
+    wait(5s)
+    write_script("1", "a1")
+    wait(20s)
+    expect history() == "exit 1"
+    expect run_command("resolve 1.sql undone").exit_code == 0
+    wait(5s)
+    expect history() == "exit 1, make a1"
+  })
+}
+
+test "a second watcher is refused, and a watcher stops if its state is removed" {
+  with_tool(() => {
+    write_script("1", "a1")
+    watching = start_command("watch db")
+    wait(5s)
+    expect run_command("{each("watch", "sync")} db").stderr.contains("already following")
+    remove_file(".instep/records/000001.json")
+    remove_file(".instep/watcher.lock")
+    expect watching.wait_for_exit(5s) == 1 and history() == "make a1"
+  })
+}
+
+test "commands at the same time run an approved step once" {
+  set_time_limit(120s)
+  with_tool(() => {
+    write_script("1", "a1", up: "up loses data")
+    write_script("2", "a2")
+    approve = sync_until_paused()
+    commands = [approve, "sync db", approve, "sync db", "resolve 1.sql undone", "status"]
+    results = simulate(only: [], () => tasks.map(commands, command => run_command(command)))
+    expect results[0].exit_code == 0 or results[2].exit_code == 0
+    expect results[4].exit_code == 1
+    expect run_command("sync db").exit_code == 0 and history() == "make a1, make a2"
+  })
+}
+
+type Slot = Int where 0 <= it <= 3
+type Table = a | b
+type Event = write(Slot, Table) | remove(Slot) | wait(Slot) | crash
+
+test "after any edits and crashes, a watcher ends with the folder's database" (
+  events: [Event; 10],
+) {
+  set_time_limit(120s)
+  with_tool(() => {
+    write_file("migrations/README", "")
+    var wanted = List<Text?>.filled(4, none), watching = start_command("watch db")
+    for index, event in events {
+      match event {
+        :write(slot, to) => {
+          wanted[slot] = "{to.name}{index}"
+          write_script("{slot}", "{to.name}{index}")
+        }
+        :remove(slot) => if wanted[slot].take() is not none { remove_file("migrations/{slot}.sql") }
+        :wait(length) => wait(900ms * (length * 2 + 1))
+        :crash => {
+          power_loss()
+          resolve_truthfully()
+          watching = start_command("watch db")
+        }
+      }
+    }
+
+    wait(30s)
+    expect watching.stdout().ends_with(" applied\n") and watching.stderr() == ""
+    for name in Table.all.map(each => each.name) {
+      expect Database.changes.filter(change => change.starts_with(name))
+        == wanted.filter_map(change => copy change).filter(change => change.starts_with(name))
+    }
+  })
+}

@@ -6,6 +6,7 @@ import ./ledger { Ledger, Presence, Uncertain }
 import ./output { say }
 import ./plan
 import ./script { Script }
+import ./watcher
 
 pub data Refused { message: Text }
 
@@ -47,8 +48,11 @@ pub fn show(state: Path, name: Str) {
 }
 
 pub fn approve(state: Path, code: Str) {
-  step = approval.grant(open_ledger(state), code)
+  ledger = open_ledger(state)
+  step = approval.paused_step(ledger, code)
     else fail Refused { message: "no step with the code {code} is waiting for approval" }
+  watcher.wake(state)
+  approval.grant(ledger, step)
   say("approved: {step.title()}")
 }
 
@@ -58,6 +62,7 @@ pub fn resolve(state: Path, name: Str, presence: Presence) {
     fail Refused { message: "{name} isn't uncertain" }
   }
 
+  watcher.wake(state)
   ledger.conclude(presence)
   say("resolved: {name} is {presence.name}")
 }

@@ -1,4 +1,4 @@
-// Notices changes to the scripts, and waits for them to end.
+// Notices changes to the scripts and the user's answers, and waits for the folder to settle.
 //
 // inotify reports a change at once, and says when a file that was written to is closed. The folder
 // is also listed regularly, for what inotify misses: a folder that comes back after it was removed,
@@ -13,6 +13,15 @@ import ./script { Malformed, Script }
 
 const listing_interval = 1s
 
+// Two files in the state folder. A watcher locks the first, and wakes when the second is saved.
+const lock_name = "watcher.lock"
+const wake_name = "wake"
+
+pub table Problem | message: Str {
+  already_running | "another instep is already following this database"
+  state_removed   | "the state folder was removed, so it's no longer known what's applied"
+}
+
 // What the folder held once it had settled.
 pub type Snapshot = scripts(List<Script>) | unreadable(Text)
 
@@ -20,22 +29,49 @@ pub type Watcher {
   scripts: Path,
   quiet_time: Duration,
   inotify: unix.Watcher,
+  lock: io.Lock,
+  state_watch: Int,
   scripts_watch: Int? = none,
   listing: List<(Text, io.Stat)>? = none,  // This is none if the folder can't be listed.
   listed_at: MonotonicTime,
   changed_at: MonotonicTime,
   is_changed: Bool = true,  // since the last snapshot
+  is_woken: Bool = false,
   open_for_writing: Set<Text> = Set(),
 }
 
-pub fn Watcher.new(scripts: Path, quiet_time: Duration) -> Watcher {
+// Has a running watcher look at the ledger again. Call it under the ledger's lock and before the
+// change, so that a crash can't come between the change and the news of it.
+pub fn wake(state: Path) { io.save("{state}/{wake_name}", "", durable: false) }
+
+pub fn Watcher.new(scripts: Path, state: Path, quiet_time: Duration) -> Watcher {
+  // Two watchers on different folders would keep undoing each other's work. The wait is for one
+  // that's on its way out.
+  lock = io.lock("{state}/{lock_name}", 1s) catch io.Error { reason: :busy, .. } {
+    fail Problem.already_running
+  }
+
   inotify = match Watch.open() {
     :ok(opened) => opened
     :failed(reason) => fail io.error(scripts, reason)
   }
 
+  state_watch = match Watch.add(inotify, state) {
+    :ok(id) => id
+    :failed(reason) => fail io.error(state, reason)
+  }
+
   now = Clock.monotonic()
-  var watcher = Watcher { scripts, quiet_time, inotify, listed_at: now, changed_at: now }
+  var watcher = Watcher {
+    scripts,
+    quiet_time,
+    inotify,
+    lock,
+    state_watch,
+    listed_at: now,
+    changed_at: now,
+  }
+
   watcher.list_folder()
   watcher
 }
@@ -66,6 +102,12 @@ pub fn Watcher.settle(edit self) -> Snapshot? {
   }
 
   none
+}
+
+// Waits until a script changes, `wake` is called or the task is canceled.
+pub fn Watcher.wait_for_news(edit self) {
+  while not (@is_changed or @is_woken or tasks.is_canceled()) { @poll(listing_interval) }
+  @is_woken = false
 }
 
 // Whether the last snapshot is out of date.
@@ -99,6 +141,13 @@ fn Watcher.poll(edit self, wait: Duration) {
 
 fn Watcher.handle(edit self, change: Change) {
   name = system.decode_file_name(change.name)
+  if change.id == @state_watch {
+    if name == wake_name { @is_woken = true }
+    if change.kind is :watch_ended or (name == lock_name and change.kind is :removed) {
+      fail Problem.state_removed
+    }
+  }
+
   is_ours = @scripts_watch == change.id
   if change.kind is :events_lost or (is_ours and change.kind is :watch_ended) {
     @open_for_writing.clear()
