@@ -1,4 +1,5 @@
 // Brings the database in step with the folder, one recorded step at a time.
+import tasks
 import ./approval
 import ./command { Ending, RollbackCode, UserCommand }
 import ./ledger { Ledger, Uncertain }
@@ -25,6 +26,7 @@ pub fn sync(setup: Setup) -> Outcome? {
 // Runs until the task is canceled.
 pub fn watch(setup: Setup, report: fn(Outcome)) {
   var watcher = start(setup)
+  say("watching {setup.scripts.display()} (Ctrl-C stops after the current step, or twice at once)")
   while catch_up(setup, edit watcher) is some(outcome) {
     report(outcome)
     watcher.wait_for_news()
@@ -43,7 +45,8 @@ fn catch_up(setup: Setup, edit watcher: Watcher) -> Outcome? {
   }
 }
 
-// Returns none if the folder changes meanwhile, which makes the rest of the plan out of date.
+// Returns none if the folder changes meanwhile, which makes the rest of the plan out of date,
+// or if the task is canceled.
 fn run_pass(setup: Setup, snapshot: Snapshot, edit watcher: Watcher) -> Outcome? {
   var ledger = Ledger.open(setup.state, forever)
   approved = approval.collect(ledger)
@@ -54,7 +57,7 @@ fn run_pass(setup: Setup, snapshot: Snapshot, edit watcher: Watcher) -> Outcome?
   }
 
   for index, step in plan.steps(ledger.scripts(), wanted) {
-    if watcher.has_changed() { return none }
+    if watcher.has_changed() or tasks.is_canceled() { return none }
 
     // An approval was given for the database as it then was, so it lapses if another step comes
     // first.
@@ -63,7 +66,9 @@ fn run_pass(setup: Setup, snapshot: Snapshot, edit watcher: Watcher) -> Outcome?
       return :paused(step)
     }
 
-    if take_step(setup, edit ledger, step) is some(outcome) { return outcome }
+    // A request to stop lets the step finish, since cutting it short would make it uncertain.
+    stopped = tasks.uncanceled(forever, () => take_step(setup, edit ledger, step))
+    if stopped is some(outcome) { return outcome }
   }
 
   if watcher.has_changed() { none } else { :in_step(wanted.size) }

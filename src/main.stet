@@ -1,6 +1,7 @@
 // The command line.
 import cli
 import io
+import sockets
 import ./command { RollbackCode, UserCommand }
 import ./follow { Outcome, Setup }
 import ./ledger { Damaged, Presence }
@@ -87,17 +88,26 @@ fn run(options: Options) -> u8 {
   0
 }
 
-fn main() -> u8 {
-  options = cli.read<Options>("instep") catch e { return cli.report(e) }
+fn run_and_report(options: Options) -> u8 {
   run(options) catch failure {
-    complain(match failure {
+    message = match failure {
+      io.Error { reason: :canceled, .. } => return 1  // The user asked for that.
+      io.Error(e) => e.unquoted()
       Malformed(e) => e.message()
       Damaged(e) => "{e.file} is damaged: {e.reason}"
       Refused(e) => e.message
       watcher.Problem(problem) => problem.message
-      io.Error(e) => e.unquoted()
-    })
+    }
 
+    complain(message)
     1
   }
+}
+
+fn main() -> u8 {
+  options = cli.read<Options>("instep") catch e { return cli.report(e) }
+  (code, received) =
+    sockets.until_signal([:int, :term, :hup], forever, () => run_and_report(options))
+  if received is some(signal) { Signals.exit_with_signal(signal) }
+  code
 }

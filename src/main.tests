@@ -2,6 +2,7 @@
 // checks the rules at every call, and that outlasts the machine's crashes.
 import io
 import tasks
+import unix
 import server/scenarios {
   CommandResult, kill, power_loss, remove_file, run_command, start_command, wait, write_file,
 }
@@ -399,6 +400,19 @@ test "a watcher goes on once an uncertain step is resolved" {
     expect run_command("resolve 1.sql undone").exit_code == 0
     wait(5s)
     expect history() == "exit 1, make a1"
+  })
+}
+
+test "a signal lets the current step finish, and starts no other" {
+  with_tool(() => {
+    write_script("1", "a1")
+    write_script("2", "a2")
+    following = start_command("{each("watch", "sync")} db")
+    wait(1s)
+    (signal, exit_code) = each((unix.SignalKind.int, 130), (:term, 143), (:hup, 129))
+    following.signal(signal)
+    expect following.wait_for_exit(5s) == exit_code and following.stderr() == ""
+    expect run_command("status").stdout == "applied: 1.sql\nplanned: apply 2.sql\n"
   })
 }
 
