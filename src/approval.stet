@@ -27,6 +27,11 @@ pub fn grant(ledger: Ledger, step: Step) { save_pause(ledger, Pause { step, is_a
 // Ends the pause, and returns its step if that was approved. The approval is gone from the disk
 // before anyone can act on it, so not even a crash lets it count twice.
 pub fn collect(ledger: Ledger) -> Step? {
+  claim if succeeds and result is some(step) {
+    (last read_pause returned pause and pause == Pause { step, is_approved: true })
+      and any io.remove(_, durable) returned _ { durable }
+  }
+
   pause = try read_pause(ledger)
   io.remove(pause_file(ledger))
   if pause.is_approved { pause.step } else { none }

@@ -48,6 +48,21 @@ fn catch_up(setup: Setup, edit watcher: Watcher) -> Outcome? {
 // Returns none if the folder changes meanwhile, which makes the rest of the plan out of date,
 // or if the task is canceled.
 fn run_pass(setup: Setup, snapshot: Snapshot, edit watcher: Watcher) -> Outcome? {
+  // A pass collects one approval, and only its first step can use it.
+  claim before command.run(_, _, step) {
+    if step.section().loses_data { approval.collect called and command.run never called }
+  }
+
+  // It runs the plan's steps in order, and only reports success once it has run them all.
+  claim before command.run(_, _, step) {
+    last plan.steps returned planned and planned.get(command.run.calls.size) == step
+  }
+
+  claim if succeeds and result is some(:in_step(_)) {
+    (last plan.steps returned planned and command.run.calls.size == planned.size)
+      and every command.run returned ending { ending is :exited(0) }
+  }
+
   var ledger = Ledger.open(setup.state, forever)
   approved = approval.collect(ledger)
   if ledger.uncertain() is some(uncertain) { return :uncertain(uncertain) }
@@ -76,7 +91,16 @@ fn run_pass(setup: Setup, snapshot: Snapshot, edit watcher: Watcher) -> Outcome?
 
 // Returns none if the step was done.
 fn take_step(setup: Setup, edit ledger: Ledger, step: Step) -> Outcome? {
+  // The mark is only lifted once the command has ended, and as its verdict says.
+  claim before Ledger.conclude(_, presence) {
+    last judge returned verdict
+      and verdict is not :uncertain(_)
+      and (presence is :applied) == ((verdict is :done) == (step.direction is :apply))
+  }
+
   say(step.title())
+
+  // allow(slow-guard): looking through the ledger costs far less than starting the command.
   ledger.begin(step)
   ending = command.run(setup.command, ledger, step)
   match judge(ending, step.direction, setup.command.rollback_codes) {

@@ -73,6 +73,8 @@ fn read_entry(folder: Path, name: Str) -> Entry {
 pub fn Ledger.scripts(self) -> List<Script> { @entries.map(entry => copy entry.record.script) }
 
 pub fn Ledger.uncertain(self) -> Uncertain? {
+  claim (result is none) == every entry in @entries { entry.record.doubt is none }
+
   for entry in @entries {
     if entry.record.doubt is some(doubt) {
       step = Step { direction: doubt.direction, script: entry.record.script }
@@ -87,6 +89,15 @@ pub fn Ledger.uncertain(self) -> Uncertain? {
 pub fn Ledger.begin(edit self, step: Step) {
   require @entries.all(entry => entry.record.doubt is none)
   require step.direction is :apply or can_undo(@entries, step.script)
+  claim if succeeds {
+    any io.save(_, _, durable) returned _ { durable }
+  }
+
+  claim if succeeds {
+    any entry in @entries {
+      entry.record.script == step.script and entry.record.doubt?.direction == step.direction
+    }
+  }
 
   doubt = Doubt { direction: step.direction, reason: "it was interrupted" }
   at = match step.direction {
@@ -104,6 +115,14 @@ pub fn Ledger.begin(edit self, step: Step) {
 
 // Whether this is exactly a script that was saved, and no later one depends on it.
 fn can_undo(entries: [Entry], script: Script) -> Bool {
+  claim if result {
+    any at in 0..entries.size {
+      entries[at].record.script == script and every later in at + 1..entries.size {
+        not are_related(script, entries[later].record.script)
+      }
+    }
+  }
+
   at = entries.find_last_where(entry => entry.record.script == script) else return false
   not entries[at + 1..].any(later => are_related(script, later.record.script))
 }

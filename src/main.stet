@@ -2,13 +2,30 @@
 import cli
 import io
 import sockets
+import ./approval
 import ./command { RollbackCode, UserCommand }
 import ./follow { Outcome, Setup }
-import ./ledger { Damaged, Presence }
+import ./ledger { Damaged, Ledger, Presence }
 import ./output { complain }
 import ./requests { Refused }
 import ./script { Malformed }
 import ./watcher
+
+// `command.run` is the only way to the database, so the claims below cover every step.
+claim never uses programs except [command.run]
+
+// Each run of a step has its own mark in the ledger, which was saved first.
+claim before command.run(_, _, step) inside follow.take_step {
+  (last Ledger.begin(_, begun) returned _ and begun == step) and command.run never called
+}
+
+// No step runs if the ledger had an uncertain one when the pass began.
+claim before command.run(_, _, _) { last Ledger.uncertain returned none }
+
+// A step that loses data only runs on an approval of exactly that step.
+claim before command.run(_, _, step) {
+  if step.section().loses_data { last approval.collect returned approved and approved == step }
+}
 
 // Keeps a development database in step with a folder of migration scripts.
 data Options {
