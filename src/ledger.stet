@@ -7,6 +7,8 @@ import json { Json }
 import ./plan { Direction, Step }
 import ./script { Script, are_related }
 
+pub const default_folder: Setting = ".instep"
+
 pub data Record { script: Script, doubt: Doubt? = none }
 pub Record is Json { is_saved = true }
 

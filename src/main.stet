@@ -85,16 +85,16 @@ fn Following.setup(self, scripts: Path, state: Path) -> Setup {
 
 fn sync(setup: Setup) -> u8 {
   outcome = follow.sync(setup) else return 1
-  output.describe(outcome)
+  output.describe(outcome, setup.state)
   exit_code(outcome)
 }
 
 fn run(options: Options) -> u8 {
   scripts: Path = options.scripts?.path() else "migrations"
-  state: Path = options.state?.path() else ".instep"
+  state: Path = options.state?.path() else "{ledger.default_folder}"
   match options.action {
     :watch(following) =>
-      follow.watch(following.setup(scripts, state), outcome => output.describe(outcome))
+      follow.watch(following.setup(scripts, state), outcome => output.describe(outcome, state))
     :sync(following) => return sync(following.setup(scripts, state))
     :status => requests.status(scripts, state)
     :approve(code) => requests.approve(state, code)

@@ -1,9 +1,11 @@
 // What the user sees. Names come from files that others wrote, so control characters are replaced.
 import io
 import printf
+import shlex
 import system
 import ./approval
 import ./follow { Outcome }
+import ./ledger
 
 // Flushes each line, so that it comes before whatever a command prints next.
 pub fn say(line: Str) {
@@ -16,7 +18,14 @@ pub fn print_file(text: Str) { io.write_stdout(text) }
 
 pub fn complain(message: Str) { Log.line("instep: {system.unquoted_line(message)}") }
 
-pub fn describe(outcome: Outcome) {
+// The commands that this suggests can be pasted into a shell as they are.
+pub fn describe(outcome: Outcome, state: Path) {
+  instep = if state.display() == ledger.default_folder {
+    "instep"
+  } else {
+    "instep --state={shlex.quote(state.display())}"
+  }
+
   match outcome {
     :in_step(count) => say("in step: {count.with_noun("script", "scripts")} applied")
     :paused(step) => {
@@ -25,17 +34,21 @@ pub fn describe(outcome: Outcome) {
         say("  | {line.replace("\t", "  ")}")
       }
 
-      say("  To go on, run: instep approve {approval.code_of(step)}")
+      say("  To go on, run: {instep} approve {approval.code_of(step)}")
     }
     :uncertain(uncertain) => {
-      name = uncertain.step.script.name
+      name = as_operand(uncertain.step.script.name)
       say("uncertain: {uncertain.step.title()}: {uncertain.reason}")
       say("  Look at the database, and finish or reverse the step by hand if it's half done.")
-      say("  For its instructions, run: instep show {name}")
-      say("  If the database has the script's changes, run: instep resolve {name} applied")
-      say("  If it has none of them, run: instep resolve {name} undone")
+      say("  For its instructions, run: {instep} show {name}")
+      say("  If the database has the script's changes, run: {instep} resolve {name} applied")
+      say("  If it has none of them, run: {instep} resolve {name} undone")
     }
     :unreadable(reason) => complain(reason)
     :not_done(step, reason) => complain("{step.title()} changed nothing: {reason}")
   }
+}
+
+fn as_operand(name: Str) -> Text {
+  if name.starts_with("-") { "-- {shlex.quote(name)}" } else { shlex.quote(name) }
 }

@@ -28,7 +28,7 @@ pub fn status(scripts: Path, state: Path) {
   }
 
   // There's no plan until it's known what the database has.
-  if uncertain is some(found) { return output.describe(:uncertain(found)) }
+  if uncertain is some(found) { return output.describe(:uncertain(found), state) }
   for step in plan.steps(applied, folder.read_scripts(scripts)) {
     mark = if step.section().loses_data {
       " (loses data, code {approval.code_of(step)})"

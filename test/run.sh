@@ -69,3 +69,11 @@ exec 3>&-
 wait $instep
 expect_exit 0 show 3.sql
 expect_text out 'rm db/three'
+
+# A suggested command can be pasted, whatever the script and the state folder are called.
+mkdir odd
+printf '%s\n' '--! up' 'false' '--! down' 'true' > "odd/-it's \$HOME.sql"
+expect_exit 4 --scripts odd --state 'my state' sync sh -e
+instep() { "$PROGRAM" "$@"; }
+eval "$(sed -n 's/.*none of them, run: //p' out)" > out
+expect_text out "resolved: -it's \$HOME.sql is undone"
