@@ -23,7 +23,8 @@ pub type Ending =
 // How long a process that the command leaves behind has to exit, before it's killed.
 const leftover_grace = 2s
 
-fn input_file(ledger: Ledger) -> Path { "{ledger.folder}/step.sql" }
+// The name doesn't end in .sql, since the state may be kept among the scripts.
+fn input_file(ledger: Ledger) -> Path { "{ledger.folder}/instructions" }
 
 pub fn run(command: UserCommand, ledger: Ledger, step: Step) -> Ending {
   // The input is a file and not a pipe, which a crash could cut off in the middle of a statement.

@@ -108,6 +108,13 @@ test "edited and vanished scripts are undone with their originals, and others ar
   })
 }
 
+test "the state can be kept in the folder of scripts" {
+  with_tool(() => {
+    write_script("1", "a1")
+    expect run_command("--state migrations sync db").exit_code == 0 and history() == "make a1"
+  })
+}
+
 test "nothing is undone while a script is malformed, or the folder is missing" {
   with_tool(() => {
     write_script("1", "a1")
