@@ -22,3 +22,27 @@ SPEC.md is a short brief, so these were decided without the owner.
    share a table went in in the folder's order.
 6. A script that I didn't touch is left alone, unless it shares a table with one that has to move.
 7. Nothing runs while the folder is still changing, or while a script in it is malformed.
+
+## Other rules
+- Any change to a script's sections, marks or tables is an edit, even to its spacing or line endings.
+  A change to the comments above `--! up` isn't. A renamed script has vanished, and is also new.
+- A script that arrives in the middle of the order has the later ones that depend on it redone.
+- Table names are compared without their case, quotes or schema.
+- Hidden files and subfolders are ignored, so a script that's moved into a subfolder has vanished.
+- A script is malformed if it isn't a regular UTF-8 file (a link isn't), has an unknown `--!` line or
+  a merge conflict's `<<<<<<<` line, has anything but comments above `--! up`, or has a missing or
+  blank section. A section with nothing to do needs a comment.
+- A script that was written to isn't read until it's closed, or `touch`ed. That only covers writes
+  that were made on this machine after instep started.
+- A change during a step lets the step finish, and the rest is planned again.
+- The steps that come before a pause are run without asking.
+- An approval lapses unless its step is the very next thing that's done. A pause ends by itself if
+  the folder no longer calls for its step.
+- A failed undo is uncertain even with a `--rolled-back` code. Those codes go from 1 to 127.
+- A command that can't be started changes nothing, and leaves nothing uncertain.
+- A process that the command leaves running is killed after 2 seconds, and the step is uncertain.
+- Only one `watch` or `sync` can use a state folder at a time. While steps are running, the other
+  commands wait for 5 seconds and then give up.
+- A watcher carries on after a problem with the scripts or a step, but exits if its state folder is
+  removed, is damaged or can't be written.
+- A new state folder has a .gitignore, so that git doesn't switch it along with the scripts.
