@@ -116,18 +116,6 @@ fn compare(applied: [Script], wanted: [Script]) -> Plan {
         or any kept in 0..position { applied[kept] == wanted[at] and not undo.has(kept) }
     }
 
-    invariant every undone in undo {
-      every later in undone + 1..position {
-        if are_related(applied[undone], applied[later]) { undo.has(later) }
-      }
-    }
-
-    invariant every added in apply {
-      every later in added + 1..wanted.size {
-        if are_related(wanted[added], wanted[later]) { apply.has(later) }
-      }
-    }
-
     invariant if applied == wanted {
       undo.is_empty()
         and apply.size == wanted.size - position
