@@ -92,6 +92,12 @@ fn run_pass(setup: Setup, snapshot: Snapshot, edit watcher: Watcher) -> Outcome?
 // Returns none if the step was done.
 fn take_step(setup: Setup, edit ledger: Ledger, step: Step) -> Outcome? {
   // The mark is only lifted once the command has ended, and as its verdict says.
+  claim before judge(judged, direction, codes) {
+    (last command.run returned ended and ended == judged)
+      and direction == step.direction
+      and codes == setup.command.rollback_codes
+  }
+
   claim before Ledger.conclude(_, presence) {
     last judge returned verdict
       and verdict is not :uncertain(_)

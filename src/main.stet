@@ -19,6 +19,9 @@ claim before command.run(_, _, step) inside follow.take_step {
   (last Ledger.begin(_, begun) returned _ and begun == step) and command.run never called
 }
 
+// Only the step's own ending or the user can lift that mark.
+claim never uses Ledger.conclude except [follow.take_step, requests.resolve]
+
 // No step runs if the ledger had an uncertain one when the pass began.
 claim before command.run(_, _, _) { last Ledger.uncertain returned none }
 
