@@ -126,6 +126,18 @@ test "nothing is undone while a script is malformed, or the folder is missing" {
   })
 }
 
+test "a script isn't undone beneath one that names its table in a way that can't be read" {
+  with_tool(() => {
+    write_script("1", "a1")
+    expect run_command("sync db").exit_code == 0
+    declared = each("b, a.", "(b, a)", "a(id)", "public.*")
+    write_file("migrations/2.sql", "--! tables {declared}\n--! up\nmake a2\n--! down\ndrop a2\n")
+    expect run_command("sync db").stderr.starts_with("instep: 2.sql:1: expected only the names")
+    write_script("1", "a3")
+    expect run_command("sync db").exit_code == 1 and history() == "make a1"
+  })
+}
+
 test "a step that fails is uncertain, and holds up all the others" {
   with_tool(() => {
     write_file("migrations/1.sql", "--! up\nexit 7\n--! down\ndrop a1\n")

@@ -39,6 +39,7 @@ fn Section.file_text(self, title: Str) -> Text {
 pub table Mistake    | message: Str {
   unknown_directive  | "expected `tables NAME...`, `up [loses data]` or `down [loses data]` after `--!`"
   repeated_directive | "this was already declared"
+  not_table_name     | "expected only the names of tables, as in `--! tables users, public.orders`"
   late_tables        | "`--! tables` has to come before `--! up`"
   down_before_up     | "`--! down` has to come after `--! up`"
   outside_section    | "only comments may come before `--! up`"
@@ -81,7 +82,7 @@ pub fn parse(name: Str, contents: [u8]) -> Script {
 fn Parser.add_line(edit self, line: Str, line_number: Int) {
   if line.starts_with("<<<<<<< ") { fail Mistake.merge_conflict }
   if line.trim_start().strip_prefix("--!") is some(words) {
-    @add_directive(parse_directive(words) else fail Mistake.unknown_directive, line_number)
+    @add_directive(parse_directive(words), line_number)
   } else if edit @down is some(draft) {
     draft.section.instructions.add(line)
   } else if edit @up is some(draft) {
@@ -122,7 +123,7 @@ fn Draft.finish(self, name: Str) -> Section {
 
 const separators = ascii_set(" \t\r\n,;:")
 
-fn parse_directive(text: Str) -> Directive? {
+fn parse_directive(text: Str) -> Directive {
   words = text.split_in(separators).filter(word => not word.is_empty())
   match words {
     ["up"] => :up(false)
@@ -134,7 +135,7 @@ fn parse_directive(text: Str) -> Directive? {
       tables.dedup()
       :tables(tables)
     }
-    else => none
+    else => fail Mistake.unknown_directive
   }
 }
 
@@ -143,6 +144,25 @@ const quotes = ascii_set("\"'`[]")
 // Drops the case, the quotes and the schema. Taking two tables for one only costs some extra steps,
 // but taking one table for two would leave a dependent script in place.
 fn table_key(spelling: Str) -> Text {
-  (whole, after_schema) = spelling.cut_last('.')
-  unicode.name_key((after_schema else whole).trim_chars(quotes))
+  var names = spelling.split('.').map(name => unicode.name_key(name.trim_chars(quotes)))
+  key = names.pop() else panic("a split has at least one part")
+
+  // A schema may be left out, as in shop..orders.
+  if not (is_plain_name(key) and names.all(name => name.is_empty() or is_plain_name(name))) {
+    fail Mistake.not_table_name
+  }
+
+  key
+}
+
+// Whether this is a word, or several with single hyphens between them. Anything else, such as
+// `orders(id)` or `*`, would pass for some other table than the one that was meant.
+fn is_plain_name(name: Str) -> Bool {
+  name.split('-').all(word => not word.is_empty() and word.char_list().all(is_name_char))
+}
+
+fn is_name_char(char: Char) -> Bool {
+  is_mark = unicode.category(char) is :nonspacing_mark | :spacing_mark
+  (char is '_' | '$' or unicode.is_letter(char) or unicode.is_digit(char) or is_mark)
+    and not unicode.is_default_ignorable(char)
 }

@@ -35,6 +35,42 @@ test "a table is the same however it's spelled" {
   expect tables_in("Straßen, BÜCHER") == tables_in("bücher straßen")
 }
 
+test "names in any alphabet are accepted, and so is a quoted name with a space" {
+  expect tables_in("_log2, order-items, v$session, ग्राहक, 注文")
+    == ["_log2", "order-items", "v$session", "ग्राहक", "注文"]
+  expect tables_in(`shop..orders "Line Items"`) == ["items", "line", "orders"]
+}
+
+test "a word that isn't a table's name is refused" {
+  declared = each(
+    "users, orders.",
+    "(users, orders)",
+    "orders(id)",
+    "public.*",
+    "orders_%",
+    `""`,
+    "orders/public.users",
+    "orders--new",
+    "“orders”",
+    "users\u{a0}orders",
+    "users，orders",
+    "orders\u{fe0f}",
+  )
+
+  expect mistake_in("--! tables {declared}\n--! up\nA\n--! down\nB") == "1 not_table_name"
+}
+
+test "no punctuation around a table's name makes it pass for another table" {
+  var marks: List<Text> = [""]
+  for mark in " !\"#%&'()*+,-./:;<=>?@[\\]^`\{|}~".chars { marks.push("{mark}") }
+  for before in marks {
+    for after in marks {
+      declared = "{before}orders{after}"
+      expect (tables_in(declared) catch _ { continue }) == ["orders"]
+    }
+  }
+}
+
 test "each mistake is refused, with its line" {
   expect mistake_in("--! up\nA\n--! down looses data\nB") == "3 unknown_directive"
   expect mistake_in("--! tables\n--! up\nA\n--! down\nB") == "1 unknown_directive"
