@@ -29,7 +29,8 @@ SPEC.md is a short brief, so these were decided without the owner.
 - A script that arrives in the middle of the order has the later ones that depend on it redone.
 - Table names are compared without their case, quotes or schema. A name has only letters, digits,
   `_`, `$` and single hyphens inside it. Anything else after `--! tables`, such as `orders(id)` or
-  `public.*`, makes the script malformed.
+  `public.*`, makes the script malformed. If an earlier version applied such a script, its saved
+  original counts as declaring no tables.
 - Hidden files and subfolders are ignored, so a script that's moved into a subfolder has vanished.
 - A script is malformed if it isn't a regular UTF-8 file (a link isn't), has an unknown `--!` line or
   a merge conflict's `<<<<<<<` line, has anything but comments above `--! up`, or has a missing or

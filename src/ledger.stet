@@ -65,7 +65,10 @@ fn read_entry(folder: Path, name: Str) -> Entry {
       fail Damaged { file: path.display(), reason: "{e}" }
     }
 
-    return Entry { number, record }
+    return Entry {
+      number,
+      record: Record { ..record, script: record.script.without_unclear_tables() },
+    }
   }
 
   fail Damaged { file: path.display(), reason: "that isn't a record's name" }

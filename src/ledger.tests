@@ -28,7 +28,16 @@ test "scripts are read back whole, in the order that they were applied" (scripts
   start_with(scripts)
   Disk.restart(0)
   ledger = reopened()
-  expect ledger.scripts() == scripts and ledger.uncertain() is none
+  expect ledger.scripts() == scripts.map(script => script.without_unclear_tables())
+  expect ledger.uncertain() is none
+}
+
+test "a saved script keeps its tables, unless one isn't a name, and then it may depend on any" {
+  start_with([sample("a", ["orders", "bücher"]), sample("b", ["users", each("", "orders)", "*")])])
+  ledger = reopened()
+  expect ledger.scripts() == [sample("a", ["orders", "bücher"]), sample("b")]
+  expect plan.steps(ledger.scripts(), ledger.scripts()[..1]).map(step => step.title()) == ["undo b"]
+  expect not can_undo(ledger.entries, ledger.scripts()[0])
 }
 
 test "a step is uncertain from when it's begun until it's concluded" {

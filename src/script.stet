@@ -26,6 +26,15 @@ pub fn are_related(a: Script, b: Script) -> Bool {
   a.tables.is_empty() or b.tables.is_empty() or a.tables.any(name => b.tables.has(name))
 }
 
+// Earlier versions accepted any word as a table, and a ledger may still hold such a script. Nobody
+// knows which table it meant, so it's taken to share them all.
+pub fn Script.without_unclear_tables(self) -> Script {
+  claim result == Script { ..self, tables: result.tables }
+  claim if @tables.all(is_plain_name) { result == self } else { result.tables.is_empty() }
+
+  if @tables.all(is_plain_name) { self } else { Script { ..self, tables: [] } }
+}
+
 // Returns a file that parses as this script.
 pub fn Script.file_text(self) -> Text {
   header = if @tables.is_empty() { "" } else { "--! tables {@tables.join(", ")}\n" }
@@ -66,9 +75,13 @@ data Draft { section: Section, line_number: Int }
 data Parser { tables: List<Text> = [], up: Draft? = none, down: Draft? = none }
 
 pub fn parse(name: Str, contents: [u8]) -> Script {
+  claim if succeeds { result.name == name and result.tables.all(is_plain_name) }
+
   text = contents.utf8() else fail Malformed { name, mistake: :not_utf8 }
   var parser = Parser {}
   for index, line in text.trim_prefix("\u{feff}").split_inclusive('\n') {
+    invariant parser.tables.all(is_plain_name)
+
     parser.add_line(line, index + 1) catch mistake {
       fail Malformed { name, mistake, line_number: index + 1 }
     }
@@ -124,6 +137,8 @@ fn Draft.finish(self, name: Str) -> Section {
 const separators = ascii_set(" \t\r\n,;:")
 
 fn parse_directive(text: Str) -> Directive {
+  claim if succeeds and result is :tables(tables) { tables.all(is_plain_name) }
+
   words = text.split_in(separators).filter(word => not word.is_empty())
   match words {
     ["up"] => :up(false)
@@ -144,6 +159,8 @@ const quotes = ascii_set("\"'`[]")
 // Drops the case, the quotes and the schema. Taking two tables for one only costs some extra steps,
 // but taking one table for two would leave a dependent script in place.
 fn table_key(spelling: Str) -> Text {
+  claim if succeeds { is_plain_name(result) }
+
   var names = spelling.split('.').map(name => unicode.name_key(name.trim_chars(quotes)))
   key = names.pop() else panic("a split has at least one part")
 
