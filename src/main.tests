@@ -370,6 +370,17 @@ test "a change during a step lets it finish, and replaces the rest of the plan" 
   })
 }
 
+test "a change during the last step is followed before the database is said to be in step" {
+  with_tool(() => {
+    write_script("1", "a1")
+    syncing = start_command("sync db")
+    wait(1s)
+    write_script("2", "b1")
+    expect syncing.wait_for_exit(1m) == 0 and history() == "make a1, make b1"
+    expect syncing.stdout() == "apply 1.sql\napply 2.sql\nin step: 2 scripts applied\n"
+  })
+}
+
 test "a watcher follows edits, and carries on after a mistake or a pause" {
   with_tool(() => {
     watching = start_command("watch --rolled-back 3 db")

@@ -27,6 +27,7 @@ pub type Snapshot = scripts(List<Script>) | unreadable(Text)
 
 pub type Watcher {
   scripts: Path,
+  state: Path,
   quiet_time: Duration,
   inotify: unix.Watcher,
   lock: io.Lock,
@@ -37,6 +38,8 @@ pub type Watcher {
   changed_at: MonotonicTime,
   is_changed: Bool = true,  // since the last snapshot
   is_woken: Bool = false,
+  marker_count: Int = 0,
+  awaited_marker: Text? = none,
   open_for_writing: Set<Text> = Set(),
 }
 
@@ -64,6 +67,7 @@ pub fn Watcher.new(scripts: Path, state: Path, quiet_time: Duration) -> Watcher 
   now = Clock.monotonic()
   var watcher = Watcher {
     scripts,
+    state,
     quiet_time,
     inotify,
     lock,
@@ -112,8 +116,27 @@ pub fn Watcher.wait_for_news(edit self) {
 
 // Whether the last snapshot is out of date.
 pub fn Watcher.has_changed(edit self) -> Bool {
-  @poll(1ms)
+  if not @is_changed { tasks.uncanceled(forever, () => @read_up_to_now()) }
   @is_changed
+}
+
+// One read may stop short of a change that's queued behind other events, or time out before it
+// looks. So this puts an event of its own at the end of the queue, and reads until that comes out.
+fn Watcher.read_up_to_now(edit self) {
+  @marker_count += 1
+  name = ".marker-{@marker_count}"
+  _ = io.open_to_write("{@state}/{name}", durable: false) catch io.Error { reason: :missing, .. } {
+    fail Problem.state_removed
+  }
+
+  io.remove("{@state}/{name}", durable: false)
+  @awaited_marker = name
+
+  // If the marker doesn't come, the next listing has to do.
+  sent_at = Clock.monotonic()
+  while @awaited_marker is not none and not @is_changed and @listed_at <= sent_at {
+    @poll(listing_interval)
+  }
 }
 
 fn take_snapshot(scripts: Path) -> Snapshot {
@@ -143,6 +166,7 @@ fn Watcher.handle(edit self, change: Change) {
   name = system.decode_file_name(change.name)
   if change.id == @state_watch {
     if name == wake_name { @is_woken = true }
+    if @awaited_marker == name { @awaited_marker = none }
     if change.kind is :watch_ended or (name == lock_name and change.kind is :removed) {
       fail Problem.state_removed
     }

@@ -77,3 +77,20 @@ expect_exit 4 --scripts odd --state 'my state' sync sh -e
 instep() { "$PROGRAM" "$@"; }
 eval "$(sed -n 's/.*none of them, run: //p' out)" > out
 expect_text out "resolved: -it's \$HOME.sql is undone"
+
+# A change isn't missed behind other events, whether or not they overflow inotify's queue.
+cat > noise.py <<'END'
+import os, sys
+for number in range(int(sys.argv[1])):
+    with open(f"noisy/.{'x' * 100}{number % 2}", "a") as file:
+        file.write("x")
+os.remove("noisy/2.sql")
+END
+mkdir noisy
+for count in 1000 10000; do
+  printf '%s\n' '--! up' "python3 noise.py $count" '--! down' 'true' > noisy/1.sql
+  printf '%s\n' '--! up' 'touch db/removed' '--! down' 'true' > noisy/2.sql
+  expect_exit 0 --scripts noisy --state "state$count" sync sh -e
+  expect_text out 'in step: 1 script applied'
+  test ! -e db/removed
+done

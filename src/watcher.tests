@@ -1,0 +1,112 @@
+import system { Disks, FakeDisk, FakeStdout }
+import unix { FakeWatch }
+
+with Fs, Disk, Disks, FileInfo, FileControl = FakeDisk.new(), Watch = FakeWatch.new()
+with Console, Stdout = FakeStdout.new()
+
+fn text_of(version: Str) -> Text { "--! up\n{version}\n--! down\nundo" }
+
+fn write_script(name: Str, version: Str) { io.save("scripts/{name}", text_of(version)) }
+
+// Returns the version of each script, or "waiting" if the folder doesn't settle.
+fn Watcher.settled(edit self) -> Text {
+  match tasks.limit_waits(1m, () => @settle()) {
+    some(:scripts(scripts)) => scripts.map(script => copy script.up.instructions.trim()).join(" ")
+    some(:unreadable(reason)) => reason
+    none => "waiting"
+  }
+}
+
+// Returns a watcher that has already read 1.sql and 2.sql.
+fn start() -> Watcher {
+  io.make_folders("scripts")
+  io.make_folders("state")
+  for name in ["1.sql", "2.sql"] { write_script(name, "old") }
+  var watcher = Watcher("scripts", "state", 500ms)
+  expect watcher.settled() == "old old" and not watcher.has_changed()
+  watcher
+}
+
+// A disk on which both scripts are replaced just after the first file is read.
+type SwitchingDisk { has_switched: Bool = false }
+
+SwitchingDisk is Fs {
+  fn read(edit self, at: system.At, max_bytes: Int) -> Fs.read {
+    contents = Fs.read(at, max_bytes)
+    if not replace(edit @has_switched, true) {
+      for name in ["1.sql", "2.sql"] { _ = Fs.write("scripts/{name}", text_of("newer")) }
+    }
+
+    contents
+  }
+
+  forward begin,
+    write,
+    list,
+    list_with_stat,
+    stat_path,
+    prefetch,
+    mkdir,
+    mkdir_above,
+    rename,
+    remove
+}
+
+// This is inotify as it is for changes that are made from another machine.
+type DeafWatch {}
+
+DeafWatch is Watch {
+  fn read(self, inotify: unix.Watcher) -> Watch.read {
+    loop {
+      answer = Watch.read(inotify)
+      :ok(changes) = answer else return answer
+      heard = changes.filter(change => not change.name.ends_with(".sql"))
+      if not heard.is_empty() { return :ok(heard) }
+    }
+  }
+
+  forward open, add, add_tree, remove, close
+}
+
+test "a folder that changes while it's being read is read again" {
+  var watcher = start()
+  with Fs = SwitchingDisk {} {
+    if each(false, true) {
+      with Watch = DeafWatch {} { expect watcher.settled() == "newer newer" }
+    } else {
+      expect watcher.settled() == "newer newer"
+    }
+  }
+}
+
+test "a change that inotify misses is found by listing the folder" {
+  var watcher = start()
+  with Watch = DeafWatch {} {
+    write_script("2.sql", "newer")
+    tasks.limit_waits(2s, () => watcher.wait_for_news())
+    expect watcher.is_changed and watcher.settled() == "old newer"
+  }
+}
+
+test "lost events count as a change, and the quiet time starts again" {
+  var watcher = start()
+  Watch.emit(-1, :events_lost, false, 0, "")
+  lost_at = Clock.monotonic()
+  expect watcher.has_changed()
+  expect watcher.settled() == "old old" and Clock.monotonic() - lost_at >= 500ms
+}
+
+test "other files don't count as a change" {
+  var watcher = start()
+  for name in [".1.sql", "1.sql~", "notes"] { write_script(name, "other") }
+  expect not watcher.has_changed()
+}
+
+test "a change is noticed at once, even if it isn't in the first read or the task is canceled" {
+  var watcher = start()
+  io.remove("scripts/2.sql")
+  other = Change { id: watcher.state_watch, kind: :written, name: copy "instructions".bytes }
+  for _ in 0..each(0, 3) { Watch.read.answer_next(each(:ok([other]), :timed_out)) }
+  expect tasks.limit_waits(each(0s, 1m), () => watcher.has_changed())
+  expect io.list_names("state") == ["watcher.lock"]
+}
