@@ -35,8 +35,12 @@ SPEC.md is a short brief, so these were decided without the owner.
 - A script is malformed if it isn't a regular UTF-8 file (a link isn't), has an unknown `--!` line or
   a merge conflict's `<<<<<<<` line, has anything but comments above `--! up`, or has a missing or
   blank section. A section with nothing to do needs a comment.
-- A script that was written to isn't read until it's closed, or `touch`ed. That only covers writes
-  that were made on this machine after instep started.
+- A script that was written to isn't read until it's closed, or `touch`ed, even if it was written
+  under another name in the folder and then renamed. That only covers the writes that inotify
+  reports for the folder. It leaves out those from before it was watched or from another machine,
+  and a file that's moved in from another folder, hard-linked or swapped with another while it's open.
+- If inotify loses events, that counts as a change. A script that was open still counts as open, so it
+  may need a `touch`.
 - A change during a step lets the step finish, and the rest is planned again.
 - The steps that come before a pause are run without asking.
 - An approval lapses unless its step is the very next thing that's done. A pause ends by itself if

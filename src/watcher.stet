@@ -8,6 +8,7 @@ import system
 import tasks
 import unix { Change, Watch }
 import ./folder
+import ./open_files { OpenFiles }
 import ./output { say }
 import ./script { Malformed, Script }
 
@@ -40,7 +41,7 @@ pub type Watcher {
   is_woken: Bool = false,
   marker_count: Int = 0,
   awaited_marker: Text? = none,
-  open_for_writing: Set<Text> = Set(),
+  open_files: OpenFiles = OpenFiles(),
 }
 
 // Has a running watcher look at the ledger again. Call it under the ledger's lock and before the
@@ -88,9 +89,10 @@ pub fn Watcher.settle(edit self) -> Snapshot? {
     time_left = @quiet_time - (Clock.monotonic() - @changed_at)
     if time_left > 0s {
       @poll(min(time_left, listing_interval))
-    } else if not @open_for_writing.is_empty() {
+    } else if not @unfinished_scripts().is_empty() {
       if not has_explained {
-        say("waiting: still being written: {@open_for_writing.keys().join(", ")}")
+        say("waiting: still being written: {@unfinished_scripts().join(", ")}")
+        say("  If nothing has it open any more, `touch` it.")
       }
 
       has_explained = true
@@ -106,6 +108,11 @@ pub fn Watcher.settle(edit self) -> Snapshot? {
   }
 
   none
+}
+
+fn Watcher.unfinished_scripts(self) -> List<Text> {
+  listing = @listing else return []
+  listing.map(entry => copy entry.0).filter(name => @open_files.names.has(name))
 }
 
 // Waits until a script changes, `wake` is called or the task is canceled.
@@ -172,20 +179,13 @@ fn Watcher.handle(edit self, change: Change) {
     }
   }
 
-  is_ours = @scripts_watch == change.id
-  if change.kind is :events_lost or (is_ours and change.kind is :watch_ended) {
-    @open_for_writing.clear()
-    @note_change()
-  } else if is_ours and folder.is_script_name(name) {
-    match change.kind {
-      :written => _ = @open_for_writing.add(name)
-      :closed_after_write | :removed | :moved_away | :moved_here =>
-        _ = @open_for_writing.swap_remove(name)
-      :created | :metadata_changed | :watch_ended | :events_lost | :unreadable => {}
-    }
+  // The open files are kept, though a closing may have been lost too. It's better to wait for a
+  // `touch` than to apply half of a script.
+  if change.kind is :events_lost { return @note_change() }
+  if @scripts_watch != change.id { return }
 
-    @note_change()
-  }
+  @open_files.note(name, change.kind, change.move_id)
+  if change.kind is :watch_ended or folder.is_script_name(name) { @note_change() }
 }
 
 fn Watcher.list_folder(edit self) {
@@ -217,7 +217,7 @@ fn Watcher.renew_watch(edit self) {
   // This fails if the old folder is gone, and then so is its watch.
   if @scripts_watch is some(old_id) { _ = Watch.remove(@inotify, old_id) }
   @scripts_watch = id
-  @open_for_writing.clear()
+  @open_files = OpenFiles()
   @note_change()
 }
 

@@ -110,3 +110,81 @@ test "a change is noticed at once, even if it isn't in the first read or the tas
   expect tasks.limit_waits(each(0s, 1m), () => watcher.has_changed())
   expect io.list_names("state") == ["watcher.lock"]
 }
+
+fn start_writing(name: Str) -> io.File {
+  file = io.open_to_write("scripts/{name}")
+  file.add(text_of("half"))
+  file
+}
+
+test "a script isn't read until it's closed, under whatever name it was written" {
+  var watcher = start()
+  names = each("3.sql", ".draft 3.sql", "3.tmp .draft 3.sql", "4.sql 3.sql").words().list()
+  is_prompt = each(false, true)
+  file = start_writing(names[0])
+  for at in 1..names.size {
+    if is_prompt { _ = watcher.settled() }
+    io.rename("scripts/{names[at - 1]}", "scripts/{names[at]}")
+  }
+
+  expect watcher.settled() == "waiting"
+  expect Stdout.out.starts_with("waiting: still being written: ")
+  _ = take file
+  expect watcher.settled() == "old old half"
+}
+
+test "an open file holds nothing up unless it's a script" {
+  var watcher = start()
+  _swap_file = start_writing(".1.sql.swp")
+  _file = start_writing("3.sql")
+  expect watcher.settled() == "waiting"
+  if each(false, true) {
+    io.remove("scripts/3.sql")
+  } else {
+    io.rename("scripts/3.sql", "scripts/.3")
+  }
+
+  write_script("1.sql", "new")
+  expect watcher.settled() == "new old"
+}
+
+test "a script is still open after events are lost, until it's touched or is gone" {
+  var watcher = start()
+  file = start_writing("3.sql")
+  Watch.emit(-1, :events_lost, false, 0, "")
+  expect watcher.settled() == "waiting"
+
+  _ = take file
+  with Watch = DeafWatch {} { expect watcher.settled() == "waiting" }
+  if each(false, true) {
+    _ = io.open_to_write("scripts/3.sql")
+    expect watcher.settled() == "old old half"
+  } else {
+    io.remove("scripts/3.sql")
+    with Watch = DeafWatch {} { expect watcher.settled() == "old old" }
+  }
+}
+
+type Name = Int where 0 <= it <= 3
+type Action = open(Name) | close(Name) | rename(Name, Name) | look
+
+test "whatever is written and renamed, it waits just when a script is open" (
+  actions: [Action; 12],
+) {
+  names = ["3.sql", "4.sql", ".3.sql", "4.tmp"]
+  var watcher = start(), files = List<io.File?>.filled_by(names.size, _ => none)
+  for action in actions {
+    match action {
+      :open(at) => if files[at] is none { files[at] = start_writing(names[at]) }
+      :close(at) => files[at] = none
+      :rename(from, to) => if from != to and io.exists("scripts/{names[from]}") {
+        files[to] = none
+        io.rename("scripts/{names[from]}", "scripts/{names[to]}")
+        files[to] = files[from].take()
+      }
+      :look => expect (watcher.settled() == "waiting") == files[..2].any(file => file is not none)
+    }
+  }
+
+  expect (watcher.settled() == "waiting") == files[..2].any(file => file is not none)
+}

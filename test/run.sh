@@ -55,20 +55,28 @@ if kill -0 "$(cat db/pid)" 2> /dev/null; then echo "the command outlived instep"
 expect_exit 0 resolve 2.sql applied
 expect_exit 0 sync sh -e
 
-# A script that's still open for writing isn't read, however long its writer stalls.
-"$PROGRAM" sync --settle 2s sh -e > log &
-instep=$!
-is_watching() { grep -qs "^inotify wd" "/proc/$instep/fdinfo/"*; }
-wait_for is_watching
-exec 3> migrations/3.sql
-printf '%s\n' '--! up' 'touch db/three' '--! down' 'true' >&3
-wait_for grep -q 'still being written: 3.sql' log
-test ! -e db/three
-echo 'rm db/three' >&3
-exec 3>&-
-wait $instep
-expect_exit 0 show 3.sql
-expect_text out 'rm db/three'
+is_watching() { [ "$(cat "/proc/$instep/fdinfo/"* 2> /dev/null | grep -c '^inotify wd')" = 2 ]; }
+
+# stall DRAFT NAME: a script that's still open for writing isn't read, however long its writer
+# stalls, even if it was begun under another name.
+stall() {
+  "$PROGRAM" sync --settle 2s sh -e > log &
+  instep=$!
+  wait_for is_watching
+  exec 3> "migrations/$1"
+  printf '%s\n' '--! up' "touch db/$2" '--! down' 'true' >&3
+  [ "$1" = "$2" ] || mv "migrations/$1" "migrations/$2"
+  wait_for grep -q "still being written: $2" log
+  test ! -e "db/$2"
+  echo "rm db/$2" >&3
+  exec 3>&-
+  wait $instep
+  expect_exit 0 show "$2"
+  expect_text out "rm db/$2"
+}
+
+stall 3.sql 3.sql
+stall .draft 4.sql
 
 # A suggested command can be pasted, whatever the script and the state folder are called.
 mkdir odd
