@@ -43,6 +43,10 @@ pub type Watcher {
   awaited_marker: Text? = none,
   open_files: OpenFiles = OpenFiles(),
 }
+  // A change is only forgotten by reading the folder again.
+  claim every method except [settle, read_folder] {
+    if old @is_changed { @is_changed }
+  }
 
 // Has a running watcher look at the ledger again. Call it under the ledger's lock and before the
 // change, so that a crash can't come between the change and the news of it.
@@ -84,9 +88,17 @@ pub fn Watcher.new(scripts: Path, state: Path, quiet_time: Duration) -> Watcher 
 // Waits until no script has changed for the quiet time, and none is being written. Returns none if
 // the task is canceled.
 pub fn Watcher.settle(edit self) -> Snapshot? {
+  // The snapshot is the last one that was read, and no change was found after reading it.
+  claim if succeeds and result is some(snapshot) {
+    (last Watcher.read_folder returned found and found == snapshot) and not @is_changed
+  }
+
+  claim before Watcher.read_folder(_, now) { last Clock.monotonic returned time and time == now }
+
   var has_explained = false
   while not tasks.is_canceled() {
-    time_left = @quiet_time - (Clock.monotonic() - @changed_at)
+    now = Clock.monotonic()
+    time_left = @quiet_time - (now - @changed_at)
     if time_left > 0s {
       @poll(min(time_left, listing_interval))
     } else if not @unfinished_scripts().is_empty() {
@@ -97,17 +109,35 @@ pub fn Watcher.settle(edit self) -> Snapshot? {
 
       has_explained = true
       @poll(listing_interval)
-    } else {
-      @is_changed = false
-      snapshot = take_snapshot(@scripts)
-
-      // A change during the reading could have left it with some of each version of the folder.
-      @list_folder()
-      if not @has_changed() { return snapshot }
+    } else if @read_folder(proof_only(now)) is some(snapshot) {
+      return snapshot
     }
   }
 
   none
+}
+
+// Returns none if the folder changes meanwhile, which could leave some of each version of it.
+fn Watcher.read_folder(edit self, now: ProofOnly<MonotonicTime>) -> Snapshot? {
+  // The quiet time has passed since the last change that was noticed, and no script is open.
+  proved require now - @changed_at >= @quiet_time
+  proved require if @listing is some(listing) {
+    every entry in listing { not @open_files.names.has(entry.0) }
+  }
+
+  // The folder is listed and inotify is read afterward, and neither shows a change.
+  claim if succeeds and result is some(snapshot) {
+    (last take_snapshot(path) returned taken and path == @scripts and taken == snapshot)
+      and (after take_snapshot returned _ {
+        Watcher.list_folder returned _ and Watcher.has_changed returned false
+      })
+      and not @is_changed
+  }
+
+  @is_changed = false
+  snapshot = take_snapshot(@scripts)
+  @list_folder()
+  if @has_changed() { none } else { snapshot }
 }
 
 fn Watcher.unfinished_scripts(self) -> List<Text> {
@@ -123,6 +153,9 @@ pub fn Watcher.wait_for_news(edit self) {
 
 // Whether the last snapshot is out of date.
 pub fn Watcher.has_changed(edit self) -> Bool {
+  claim if succeeds { result == @is_changed }
+  claim if succeeds and not result { Watcher.read_up_to_now returned _ }
+
   if not @is_changed { tasks.uncanceled(forever, () => @read_up_to_now()) }
   @is_changed
 }
@@ -147,6 +180,10 @@ fn Watcher.read_up_to_now(edit self) {
 }
 
 fn take_snapshot(scripts: Path) -> Snapshot {
+  claim if result is :scripts(found) {
+    last folder.read_scripts(path) returned listed and path == scripts and listed == found
+  }
+
   :scripts(folder.read_scripts(scripts) catch failure {
     return :unreadable(match failure {
       Malformed(e) => e.message()
@@ -156,6 +193,17 @@ fn take_snapshot(scripts: Path) -> Snapshot {
 }
 
 fn Watcher.poll(edit self, wait: Duration) {
+  // No event that calls for a new snapshot is passed over.
+  claim if succeeds {
+    after Watch.read(_) returned answer {
+      if answer is :ok(changes) {
+        every change in changes {
+          if is_news(change, old @scripts_watch) { @is_changed and Watcher.note_change called }
+        }
+      }
+    }
+  }
+
   changes = match tasks.limit_waits(wait, () => Watch.read(@inotify)) {
     :ok(changes) => changes
     :timed_out | :canceled => []
@@ -169,7 +217,25 @@ fn Watcher.poll(edit self, wait: Duration) {
   }
 }
 
+// Whether an event means that the scripts may have changed.
+spec fn is_news(change: Change, scripts_watch: Int?) -> Bool {
+  change.kind is :events_lost
+    or (scripts_watch == change.id
+      and (change.kind is :watch_ended
+        or folder.is_script_name(system.decode_file_name(change.name))))
+}
+
 fn Watcher.handle(edit self, change: Change) {
+  claim if succeeds and is_news(change, @scripts_watch) {
+    @is_changed and Watcher.note_change called
+  }
+
+  claim if succeeds and @scripts_watch == change.id and change.kind is not :events_lost {
+    last OpenFiles.note(_, noted, kind, move_id) returned _
+      and noted == system.decode_file_name(change.name)
+      and (kind, move_id) == (change.kind, change.move_id)
+  }
+
   name = system.decode_file_name(change.name)
   if change.id == @state_watch {
     if name == wake_name { @is_woken = true }
@@ -189,6 +255,11 @@ fn Watcher.handle(edit self, change: Change) {
 }
 
 fn Watcher.list_folder(edit self) {
+  claim if succeeds {
+    (last list_scripts(path) returned listing and path == @scripts and listing == @listing)
+      and (@listing == old @listing or @is_changed)
+  }
+
   @renew_watch()
   listing = list_scripts(@scripts)
   if listing != @listing { @note_change() }
@@ -222,6 +293,8 @@ fn Watcher.renew_watch(edit self) {
 }
 
 fn Watcher.note_change(edit self) {
+  claim @is_changed and last Clock.monotonic returned now and now == @changed_at
+
   @is_changed = true
   @changed_at = Clock.monotonic()
 }
