@@ -48,6 +48,15 @@ fn catch_up(setup: Setup, edit watcher: Watcher) -> Outcome? {
 // Returns none if the folder changes meanwhile, which makes the rest of the plan out of date,
 // or if the task is canceled.
 fn run_pass(setup: Setup, snapshot: Snapshot, edit watcher: Watcher) -> Outcome? {
+  // The plan is from this database's ledger to the snapshot. So an unreadable folder has no plan.
+  claim before Ledger.open(folder, _) { folder == setup.state }
+  claim before plan.steps(applied, wanted) {
+    (last Ledger.scripts returned saved and saved == applied)
+      and snapshot is :scripts(found)
+      and found == wanted
+      and command.run never called
+  }
+
   // A pass collects one approval, and only its first step can use it.
   claim before command.run(_, _, step) {
     if step.section().loses_data { approval.collect called and command.run never called }
@@ -62,6 +71,10 @@ fn run_pass(setup: Setup, snapshot: Snapshot, edit watcher: Watcher) -> Outcome?
     (last plan.steps returned planned and command.run.calls.size == planned.size)
       and every command.run returned ending { ending is :exited(0) }
   }
+
+  // It looks for a change to the folder before each step, and after the last one.
+  claim before command.run(_, _, _) { is_folder_unchanged() }
+  claim if succeeds and result is some(:in_step(_)) { is_folder_unchanged() }
 
   var ledger = Ledger.open(setup.state, forever)
   approved = approval.collect(ledger)
@@ -87,6 +100,12 @@ fn run_pass(setup: Setup, snapshot: Snapshot, edit watcher: Watcher) -> Outcome?
   }
 
   if watcher.has_changed() { none } else { :in_step(wanted.size) }
+}
+
+// Whether the watcher has been asked since the last step ended, and has found no change.
+spec fn is_folder_unchanged() -> Bool {
+  (last Watcher.has_changed returned false)
+    and after command.run returned _ { Watcher.has_changed returned false }
 }
 
 // Returns none if the step was done.

@@ -25,6 +25,13 @@ claim never uses Ledger.conclude except [follow.take_step, requests.resolve]
 // No step runs if the ledger had an uncertain one when the pass began.
 claim before command.run(_, _, _) { last Ledger.uncertain returned none }
 
+// Steps only run in a pass, which works from the snapshot that the folder last settled on.
+claim never uses command.run except [follow.run_pass]
+
+claim before follow.run_pass(_, snapshot, _) {
+  last watcher.Watcher.settle returned settled and settled == snapshot
+}
+
 // A step that loses data only runs on an approval of exactly that step.
 claim before command.run(_, _, step) {
   if step.section().loses_data { last approval.collect returned approved and approved == step }
