@@ -27,6 +27,34 @@ const leftover_grace = 2s
 fn input_file(ledger: Ledger) -> Path { "{ledger.folder}/instructions" }
 
 pub fn run(command: UserCommand, ledger: Ledger, step: Step) -> Ending {
+  // The command is started at most once, and its input is the step's own section.
+  claim never uses programs except [exec.run, Exec.from_file]
+  claim exec.run.calls.size <= 1
+  claim before exec.run(_, options) {
+    last io.save(path, contents, _) returned _
+      and options.input == :file(path, :read)
+      and contents == step.section().instructions.bytes
+  }
+
+  // All that it starts is killed with instep, and has the ledger's lock until then.
+  claim before exec.run(_, options) {
+    last Exec.from_file(file, _) returned :ok(lent)
+      and file == ledger.lock.file
+      and options.extra_fds.has(lent.id())
+      and options.group is :tree(_)
+  }
+
+  // It only reports the exit code that the command gave, and success if nothing was left running.
+  claim if result is :exited(code) {
+    (last exec.run returned ran and ran.status == :exited(code))
+      or (code != 0 and any exec.run failed error { error.result.status == :exited(code) })
+  }
+
+  // It only says that the command never ran if it wasn't tried, or the system refused to start it.
+  claim if result is :not_started(_) {
+    exec.run never called or any exec.run failed error { was_refused(error.result.status) }
+  }
+
   // The input is a file and not a pipe, which a crash could cut off in the middle of a statement.
   io.save(input_file(ledger), step.section().instructions, durable: false) catch e {
     return :not_started(e.unquoted())
@@ -67,4 +95,8 @@ fn ending_of(run: exec.RunResult, program: Str) -> Ending {
     :failed(cause) => :not_started("can't run {program}: {cause}")
     :not_runnable => :not_started("can't run {program}: it isn't a program")
   }
+}
+
+spec fn was_refused(status: exec.ExitStatus) -> Bool {
+  status is :not_runnable or (status is :failed(cause) and cause is not :busy | :canceled | :other)
 }
