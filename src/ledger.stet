@@ -27,6 +27,9 @@ data Entry { number: Int, record: Record }
 // While a Ledger exists, no other process can open the same one. Drop it after a failure, since
 // the disk may then be ahead of it.
 pub type Ledger { pub readonly folder: Path, pub readonly lock: io.Lock, entries: List<Entry> }
+  claim every later, entry in @entries {
+    every at in 0..later { @entries[at].number <= entry.number }
+  }
 
 pub fn create_if_missing(folder: Path) {
   if not io.exists(folder) {
@@ -56,6 +59,8 @@ pub fn Ledger.open(folder: Path, wait: Duration) -> Ledger {
 }
 
 fn file_name(number: Int) -> Text { "{number.zero_pad(6)}.json" }
+
+fn record_file(folder: Path, number: Int) -> Path { "{folder}/records/{file_name(number)}" }
 
 fn read_entry(folder: Path, name: Str) -> Entry {
   path: Path = "{folder}/records/{name}"
@@ -94,13 +99,21 @@ pub fn Ledger.uncertain(self) -> Uncertain? {
 pub fn Ledger.begin(edit self, step: Step) {
   require @entries.all(entry => entry.record.doubt is none)
   require step.direction is :apply or can_undo(@entries, step.script)
-  claim if succeeds {
-    any io.save(_, _, durable) returned _ { durable }
-  }
 
+  // The one change to the disk is the save of the step's own record, with its script and its mark.
+  claim never uses files except [io.save]
+  claim io.save.calls.size <= 1
   claim if succeeds {
-    any entry in @entries {
-      entry.record.script == step.script and entry.record.doubt?.direction == step.direction
+    any at, entry in @entries {
+      entry.record.script == step.script
+        and entry.record.doubt?.direction == step.direction
+        and was_saved(@folder, entry)
+        and if step.direction is :apply {
+          @entries == old @entries + [entry]
+            and every other in old @entries { other.number < entry.number }
+        } else {
+          differs_only_in_doubt(old @entries, @entries, at)
+        }
     }
   }
 
@@ -116,6 +129,22 @@ pub fn Ledger.begin(edit self, step: Step) {
   }
 
   @set_doubt(at, doubt)
+}
+
+// Whether the last save was durable, and put this entry's record in its file.
+spec fn was_saved(folder: Path, entry: Entry) -> Bool {
+  last io.save(path, contents, durable) returned _
+    and durable
+    and path == record_file(folder, entry.number)
+    and json.means_as_saved(contents, entry.record)
+}
+
+spec fn differs_only_in_doubt(was: [Entry], now: [Entry], at: Int) -> Bool {
+  0 <= at < was.size
+    and now.size == was.size
+    and now[at].number == was[at].number
+    and now[at].record.script == was[at].record.script
+    and every other in 0..was.size { other == at or now[other] == was[other] }
 }
 
 // Whether this is exactly a script that was saved, and no later one depends on it.
@@ -134,17 +163,45 @@ fn can_undo(entries: [Entry], script: Script) -> Bool {
 
 // Says why the uncertain step is to stay that way.
 pub fn Ledger.explain(edit self, reason: Str) {
+  claim never uses files except [io.save]
+  claim io.save.calls.size <= 1
+  claim if succeeds {
+    any at, entry in @entries {
+      differs_only_in_doubt(old @entries, @entries, at)
+        and entry.record.doubt is not none
+        and entry.record.doubt?.direction == (old @entries)[at].record.doubt?.direction
+        and was_saved(@folder, entry)
+    }
+  }
+
   (at, doubt) = @find_doubt()
   @set_doubt(at, Doubt { ..doubt, reason })
 }
 
 // Ends the uncertainty, once it's known what the database has.
 pub fn Ledger.conclude(edit self, presence: Presence) {
+  // The one change to the disk is to the uncertain record, which loses its mark or is removed.
+  claim never uses files except [io.save, io.remove]
+  claim io.save.calls.size + io.remove.calls.size <= 1
+  claim if succeeds {
+    any at, entry in old @entries {
+      entry.record.doubt is not none and match presence {
+        :applied => differs_only_in_doubt(old @entries, @entries, at)
+          and @entries[at].record.doubt is none
+          and was_saved(@folder, @entries[at])
+        :undone => @entries == (old @entries).without(at)
+          and (last io.remove(path, durable) returned _
+            and durable
+            and path == record_file(@folder, entry.number))
+      }
+    }
+  }
+
   (at, _) = @find_doubt()
   match presence {
     :applied => @set_doubt(at, none)
     :undone => {
-      io.remove(@path_of(at))
+      io.remove(record_file(@folder, @entries[at].number))
       _ = @entries.remove(at)
     }
   }
@@ -160,7 +217,5 @@ fn Ledger.find_doubt(self) -> (Size, Doubt) {
 
 fn Ledger.set_doubt(edit self, at: Size, doubt: Doubt?) {
   @entries[at].record.doubt = doubt
-  io.save(@path_of(at), json.encode(@entries[at].record) + "\n")
+  io.save(record_file(@folder, @entries[at].number), json.encode(@entries[at].record) + "\n")
 }
-
-fn Ledger.path_of(self, at: Size) -> Path { "{@folder}/records/{file_name(@entries[at].number)}" }
