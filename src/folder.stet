@@ -10,20 +10,52 @@ pub fn is_script_name(name: Str) -> Bool {
 // Returns the scripts in the order that they're applied. One bad file fails the whole call, because
 // a script that was skipped would seem to have vanished.
 pub fn read_scripts(folder: Path) -> List<Script> {
+  // No script is skipped, so none is malformed.
+  claim if succeeds {
+    io.read never failed
+      and script.parse never failed
+      and last io.list(listed) returned found
+      and listed == folder
+      and every entry in found {
+        if is_script_name(entry.name) {
+          any each in result { each.name == entry.name }
+        }
+      }
+  }
+
+  // Each one is what was parsed from the file of its name.
+  claim before script.parse(name, contents) {
+    last io.read(path, _) returned bytes and path == script_file(folder, name) and bytes == contents
+  }
+
+  claim if succeeds {
+    every each in result {
+      is_script_name(each.name) and any script.parse returned parsed { parsed == each }
+    }
+  }
+
+  claim if succeeds {
+    every at in 1..result.size { order_key(result[at - 1].name) <= order_key(result[at].name) }
+  }
+
   var entries = io.list(folder).filter(entry => is_script_name(entry.name))
   entries.sort_by(entry => order_key(entry.name))
 
   var scripts = List<Script>()
-  for entry in entries {
+  for done, entry in entries {
+    invariant scripts.size == done and every at in 0..done { scripts[at].name == entries[at].name }
+
     if entry.stat.kind is not :file {
       fail Malformed { name: entry.name, mistake: :not_regular_file }
     }
 
-    scripts.push(script.parse(entry.name, io.read("{folder}/{entry.name}")))
+    scripts.push(script.parse(entry.name, io.read(script_file(folder, entry.name))))
   }
 
   scripts
 }
+
+fn script_file(folder: Path, name: Str) -> Path { "{folder}/{name}" }
 
 // Makes numbers compare by value, so that 9_a.sql comes before 10_a.sql, by putting each one's
 // length in front of it. A file's name is at most 255 bytes, so three digits hold any length.

@@ -39,17 +39,35 @@ pub fn create_if_missing(folder: Path) {
     io.save("{folder}/.gitignore", "*\n")
   }
 
-  io.make_folders("{folder}/records")
+  io.make_folders(records_folder(folder))
 }
 
 pub fn Ledger.open(folder: Path, wait: Duration) -> Ledger {
+  // The records are only listed under the lock, and once they're durable.
+  claim before io.list_names(listed) {
+    listed == records_folder(folder) and io.lock returned _ and io.sync(listed) returned _
+  }
+
+  // It has the record of every file that isn't hidden, and no others.
+  claim if succeeds {
+    result.folder == folder and last io.list_names returned names and every name in names {
+      name.starts_with(".") or any entry in result.entries { file_name(entry.number) == name }
+    }
+  }
+
+  claim if succeeds {
+    every entry in result.entries {
+      any read_entry(from, _) returned found { from == folder and found == entry }
+    }
+  }
+
   lock = io.lock("{folder}/records/", wait)
 
   // A process that was killed may have left a change that's visible, but not yet durable.
-  io.sync("{folder}/records")
+  io.sync(records_folder(folder))
 
   var entries = List<Entry>()
-  for name in io.list_names("{folder}/records") {
+  for name in io.list_names(records_folder(folder)) {
     // A save that's interrupted leaves a hidden file.
     if not name.starts_with(".") { entries.push(read_entry(folder, name)) }
   }
@@ -58,11 +76,24 @@ pub fn Ledger.open(folder: Path, wait: Duration) -> Ledger {
   Ledger { folder, lock, entries }
 }
 
+fn records_folder(folder: Path) -> Path { "{folder}/records" }
+
 fn file_name(number: Int) -> Text { "{number.zero_pad(6)}.json" }
 
 fn record_file(folder: Path, number: Int) -> Path { "{folder}/records/{file_name(number)}" }
 
 fn read_entry(folder: Path, name: Str) -> Entry {
+  // The record is the one that's in the file that `record_file` gives for its number.
+  claim if succeeds {
+    file_name(result.number) == name
+      and (last io.read(from, _) returned contents
+        and from == record_file(folder, result.number)
+        and last json.decode_saved<Record>(source) returned saved
+        and source == contents
+        and result.record.doubt == saved.doubt
+        and result.record.script == saved.script.without_unclear_tables())
+  }
+
   path: Path = "{folder}/records/{name}"
   if u32.of(name.trim_suffix(".json").to_int() else -1) is some(number)
       and file_name(number) == name {
@@ -80,7 +111,12 @@ fn read_entry(folder: Path, name: Str) -> Entry {
 }
 
 // Returns the scripts in the order that they were applied, including one that's uncertain.
-pub fn Ledger.scripts(self) -> List<Script> { @entries.map(entry => copy entry.record.script) }
+pub fn Ledger.scripts(self) -> List<Script> {
+  claim result.size == @entries.size
+    and every at, entry in @entries { result[at] == entry.record.script }
+
+  @entries.map(entry => copy entry.record.script)
+}
 
 pub fn Ledger.uncertain(self) -> Uncertain? {
   claim (result is none) == every entry in @entries { entry.record.doubt is none }
