@@ -57,6 +57,25 @@ pub fn steps(applied: [Script], wanted: [Script]) -> List<Step> {
   // Every script that was edited or has vanished is undone.
   claim every script in applied { wanted.has(script) or has_step(result, :undo, script) }
 
+  // The rest are spared, unless an earlier script on one of their tables is undone or has yet to
+  // be applied.
+  claim if are_distinct(applied) and are_distinct(wanted) {
+    every at, script in applied {
+      if has_step(result, :undo, script) and wanted.has(script) {
+        lacks_forerunner(applied[..at], wanted, script) or any earlier in applied[..at] {
+          are_related(earlier, script) and has_step(result, :undo, earlier)
+        }
+      }
+    }
+  }
+
+  // A script that's spared isn't applied again.
+  claim if are_distinct(wanted) {
+    every script in applied {
+      has_step(result, :undo, script) or not has_step(result, :apply, script)
+    }
+  }
+
   // A database that's in step is left alone.
   claim if applied == wanted { result.is_empty() }
 
@@ -74,10 +93,32 @@ spec fn has_twin(scripts: [Script], at: Int) -> Bool {
   any other in 0..scripts.size { other != at and scripts.get(other) == scripts.get(at) }
 }
 
+pub spec fn are_distinct(scripts: [Script]) -> Bool {
+  every j in 0..scripts.size {
+    every i in 0..j { scripts[i] != scripts[j] }
+  }
+}
+
+// Whether the folder has a related script before this one that wasn't applied before it.
+spec fn lacks_forerunner(applied_before: [Script], wanted: [Script], script: Script) -> Bool {
+  any at in 0..wanted.size {
+    wanted[at] == script and any earlier in 0..at {
+      are_related(wanted[earlier], script) and not applied_before.has(wanted[earlier])
+    }
+  }
+}
+
 spec fn rises_below(positions: [Size], end: Int) -> Bool {
   (every at in positions { at < end }) and every j in 0..positions.size {
     every i in 0..j { positions[i] < positions[j] }
   }
+}
+
+spec fn has_to_move(applied: [Script], wanted: [Script], undo: [Size], at: Int) -> Bool {
+  0 <= at < applied.size
+    and (not wanted.has(applied[at])
+      or lacks_forerunner(applied[..at], wanted, applied[at])
+      or any earlier in undo { earlier < at and are_related(applied[earlier], applied[at]) })
 }
 
 // An applied script stays if it's still wanted as it is, nothing that it depends on is being
@@ -105,6 +146,17 @@ fn compare(applied: [Script], wanted: [Script]) -> Plan {
     }
   }
 
+  // No script is undone without a reason, or applied if it stays.
+  claim if are_distinct(applied) and are_distinct(wanted) {
+    every at in result.undo { has_to_move(applied, wanted, result.undo, at) }
+  }
+
+  claim if are_distinct(wanted) {
+    every at in 0..applied.size {
+      result.undo.has(at) or every added in result.apply { wanted[added] != applied[at] }
+    }
+  }
+
   claim if applied == wanted { result.undo.is_empty() and result.apply.is_empty() }
 
   var undo = List<Size>(), apply = List<Size>.filled_by(wanted.size, at => at)
@@ -114,6 +166,16 @@ fn compare(applied: [Script], wanted: [Script]) -> Plan {
     invariant every at in 0..wanted.size {
       apply.has(at)
         or any kept in 0..position { applied[kept] == wanted[at] and not undo.has(kept) }
+    }
+
+    invariant if are_distinct(wanted) {
+      every at in 0..position {
+        undo.has(at) or every added in apply { wanted[added] != applied[at] }
+      }
+    }
+
+    invariant if are_distinct(applied) and are_distinct(wanted) {
+      every at in undo { has_to_move(applied, wanted, undo, at) }
     }
 
     invariant if applied == wanted {
