@@ -1,4 +1,6 @@
 // Works out the steps from the scripts that were applied to the ones that are wanted.
+part proofs/plan
+
 import json { Json }
 import ./script { Script, Section, are_related }
 
@@ -23,6 +25,11 @@ data Plan { undo: List<Size>, apply: List<Size> }
 
 // `applied` is in the order that its scripts were applied, and `wanted` in the folder's order.
 pub fn steps(applied: [Script], wanted: [Script]) -> List<Step> {
+  // Taking the steps leaves exactly the folder's scripts, with the related ones in its order.
+  claim if are_distinct(applied) and are_distinct(wanted) {
+    is_in_step(replayed(applied, result), wanted)
+  }
+
   // What's undone is the script as it was applied, and what's applied is the folder's.
   claim every step in result {
     if step.direction is :undo { applied.has(step.script) } else { wanted.has(step.script) }
@@ -82,7 +89,50 @@ pub fn steps(applied: [Script], wanted: [Script]) -> List<Step> {
   plan = compare(applied, wanted)
   undoing = plan.undo.reversed().map(at => Step { direction: :undo, script: applied[at] })
   applying = plan.apply.map(at => Step { direction: :apply, script: wanted[at] })
+  proof if are_distinct(applied) and are_distinct(wanted) {
+    replay_of_undoing(applied, undoing)
+    replay_of_applying(applied, undoing, applying)
+    spec kept = replayed(applied, undoing)
+    spec added = applying.map(step => step.script)
+    prove every at, script in applied { has_step(undoing, :undo, script) == plan.undo.has(at) }
+    prove every at, script in applied { kept.has(script) == not plan.undo.has(at) }
+    prove every at, script in wanted { added.has(script) == plan.apply.has(at) }
+    prove every at, script in wanted { kept.has(script) == not plan.apply.has(at) }
+    halves_are_in_step(applied, wanted, kept, added)
+  }
+
   undoing + applying
+}
+
+// The scripts that a database has after some steps, in the order that they went in.
+pub spec fn replayed(applied: [Script], taken: [Step]) -> [Script] {
+  step = taken.last() else return applied
+  after_step(replayed(applied, taken[..taken.size - 1]), step)
+}
+
+pub spec fn after_step(applied: [Script], step: Step) -> [Script] {
+  if step.direction is :apply { return applied + [step.script] }
+  at = applied.find_last_where(script => script == step.script) else return applied
+  applied.without(at)
+}
+
+pub spec fn is_in_step(applied: [Script], wanted: [Script]) -> Bool {
+  are_distinct(applied)
+    and (every script in wanted { applied.has(script) })
+    and (every script in applied { wanted.has(script) })
+    and every j in 0..applied.size {
+      every i in 0..j {
+        if are_related(applied[i], applied[j]) { is_before(wanted, applied[i], applied[j]) }
+      }
+    }
+}
+
+spec fn is_before(scripts: [Script], first: Script, second: Script) -> Bool {
+  every i in 0..scripts.size {
+    every j in 0..scripts.size {
+      if scripts[i] == first and scripts[j] == second { i < j }
+    }
+  }
 }
 
 spec fn has_step(planned: [Step], direction: Direction, script: Script) -> Bool {
@@ -146,6 +196,13 @@ fn compare(applied: [Script], wanted: [Script]) -> Plan {
     }
   }
 
+  // The scripts that stay went in after those that they depend on in the folder.
+  claim if are_distinct(wanted) {
+    every at in 0..applied.size {
+      result.undo.has(at) or not lacks_forerunner(applied[..at], wanted, applied[at])
+    }
+  }
+
   // No script is undone without a reason, or applied if it stays.
   claim if are_distinct(applied) and are_distinct(wanted) {
     every at in result.undo { has_to_move(applied, wanted, result.undo, at) }
@@ -171,6 +228,12 @@ fn compare(applied: [Script], wanted: [Script]) -> Plan {
     invariant if are_distinct(wanted) {
       every at in 0..position {
         undo.has(at) or every added in apply { wanted[added] != applied[at] }
+      }
+    }
+
+    invariant if are_distinct(wanted) {
+      every at in 0..position {
+        undo.has(at) or not lacks_forerunner(applied[..at], wanted, applied[at])
       }
     }
 
