@@ -84,7 +84,11 @@ fn run_pass(setup: Setup, snapshot: Snapshot, edit watcher: Watcher) -> Outcome?
     :unreadable(reason) => return :unreadable(reason)
   }
 
-  for index, step in plan.steps(ledger.scripts(), wanted) {
+  applied = ledger.scripts()
+  planned = plan.steps(applied, wanted)
+  for index, step in planned {
+    invariant ledger.recorded() == plan.replayed(applied, planned[..index])
+
     if watcher.has_changed() or tasks.is_canceled() { return none }
 
     // An approval was given for the database as it then was, so it lapses if another step comes
@@ -97,6 +101,11 @@ fn run_pass(setup: Setup, snapshot: Snapshot, edit watcher: Watcher) -> Outcome?
     // A request to stop lets the step finish, since cutting it short would make it uncertain.
     stopped = tasks.uncanceled(forever, () => take_step(setup, edit ledger, step))
     if stopped is some(outcome) { return outcome }
+  }
+
+  // This is a rule, and not a step of a proof: success means that the ledger matches the snapshot.
+  prove if plan.are_distinct(applied) and plan.are_distinct(wanted) {
+    plan.is_in_step(ledger.recorded(), wanted)
   }
 
   if watcher.has_changed() { none } else { :in_step(wanted.size) }
@@ -121,6 +130,15 @@ fn take_step(setup: Setup, edit ledger: Ledger, step: Step) -> Outcome? {
     last judge returned verdict
       and verdict is not :uncertain(_)
       and (presence is :applied) == ((verdict is :done) == (step.direction is :apply))
+  }
+
+  // The ledger ends up with what the step did, or as it was if the step did nothing.
+  claim if succeeds and result is none {
+    ledger.recorded() == plan.after_step(old ledger.recorded(), step)
+  }
+
+  claim if succeeds and result is some(:not_done(_, _)) {
+    ledger.recorded() == old ledger.recorded()
   }
 
   say(step.title())

@@ -110,10 +110,11 @@ fn read_entry(folder: Path, name: Str) -> Entry {
   fail Damaged { file: path.display(), reason: "that isn't a record's name" }
 }
 
+pub spec fn Ledger.recorded(self) -> [Script] { @entries.map(entry => entry.record.script) }
+
 // Returns the scripts in the order that they were applied, including one that's uncertain.
 pub fn Ledger.scripts(self) -> List<Script> {
-  claim result.size == @entries.size
-    and every at, entry in @entries { result[at] == entry.record.script }
+  claim result == @recorded()
 
   @entries.map(entry => copy entry.record.script)
 }
