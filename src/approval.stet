@@ -15,7 +15,11 @@ Pause is Json { is_saved = true }
 // been edited again since they looked.
 pub fn code_of(step: Step) -> Text { codec.hex(sha256.sha256(json.encode(step))[..4]) }
 
-pub fn ask(ledger: Ledger, step: Step) { save_pause(ledger, Pause { step, is_approved: false }) }
+pub fn ask(ledger: Ledger, step: Step) {
+  claim before save_pause(_, pause) { pause == Pause { step, is_approved: false } }
+
+  save_pause(ledger, Pause { step, is_approved: false })
+}
 
 pub fn paused_step(ledger: Ledger, code: Str) -> Step? {
   pause = try read_pause(ledger)
@@ -29,7 +33,7 @@ pub fn grant(ledger: Ledger, step: Step) { save_pause(ledger, Pause { step, is_a
 pub fn collect(ledger: Ledger) -> Step? {
   claim if succeeds and result is some(step) {
     (last read_pause returned pause and pause == Pause { step, is_approved: true })
-      and any io.remove(_, durable) returned _ { durable }
+      and any io.remove(path, durable) returned _ { path == pause_file(ledger) and durable }
   }
 
   pause = try read_pause(ledger)

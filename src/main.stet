@@ -37,6 +37,14 @@ claim before command.run(_, _, step) {
   if step.section().loses_data { last approval.collect returned approved and approved == step }
 }
 
+// Only the user can give that approval.
+claim never uses approval.save_pause except [approval.ask, requests.approve]
+
+// The database is only said to be in step if the last pass found it so.
+claim before output.describe(outcome, _) {
+  if outcome is :in_step(_) { last follow.run_pass returned ended and ended == outcome }
+}
+
 // Keeps a development database in step with a folder of migration scripts.
 data Options {
   scripts: cli.File?,  // the folder of scripts (default: migrations)
@@ -94,6 +102,8 @@ fn Following.setup(self, scripts: Path, state: Path) -> Setup {
 }
 
 fn sync(setup: Setup) -> u8 {
+  claim if succeeds and result == 0 { last follow.run_pass returned some(:in_step(_)) }
+
   outcome = follow.sync(setup) else return 1
   output.describe(outcome, setup.state)
   exit_code(outcome)

@@ -48,6 +48,13 @@ pub fn show(state: Path, name: Str) {
 }
 
 pub fn approve(state: Path, code: Str) {
+  // What's approved is the step that's paused, and only by its own code.
+  claim before approval.save_pause(_, saved) {
+    last approval.read_pause returned some(paused)
+      and saved.step == paused.step
+      and approval.code_of(saved.step) == code
+  }
+
   ledger = open_ledger(state)
   step = approval.paused_step(ledger, code)
     else fail Refused { message: "no step with the code {code} is waiting for approval" }
@@ -57,6 +64,13 @@ pub fn approve(state: Path, code: Str) {
 }
 
 pub fn resolve(state: Path, name: Str, presence: Presence) {
+  // The ledger is told what the user said, and only if they named the uncertain script.
+  claim before Ledger.conclude(_, concluded) {
+    concluded == presence
+      and last Ledger.uncertain returned some(found)
+      and found.step.script.name == name
+  }
+
   var ledger = open_ledger(state)
   if ledger.uncertain()?.step.script.name != name {
     fail Refused { message: "{name} isn't uncertain" }
