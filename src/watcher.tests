@@ -188,3 +188,17 @@ test "whatever is written and renamed, it waits just when a script is open" (
 
   expect (watcher.settled() == "waiting") == files[..2].any(file => file is not none)
 }
+
+test "a folder that replaces the first is watched in its turn" {
+  var watcher = start()
+  _left_behind = start_writing("1.sql")
+  if each(false, true) { io.rename("scripts", "previous") } else { io.remove_tree("scripts") }
+  io.make_folders("scripts")
+  write_script("1.sql", "new")
+  expect watcher.settled() == "new"
+
+  file = start_writing("2.sql")
+  expect watcher.settled() == "waiting"
+  _ = take file
+  expect watcher.settled() == "new half"
+}
