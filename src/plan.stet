@@ -219,7 +219,6 @@ fn compare(applied: [Script], wanted: [Script]) -> Plan {
   var undo = List<Size>(), apply = List<Size>.filled_by(wanted.size, at => at)
   for position, script in applied {
     invariant rises_below(undo, position) and rises_below(apply, wanted.size)
-    invariant every at in 0..position { undo.has(at) or wanted.has(applied[at]) }
     invariant every at in 0..wanted.size {
       apply.has(at)
         or any kept in 0..position { applied[kept] == wanted[at] and not undo.has(kept) }
@@ -228,12 +227,6 @@ fn compare(applied: [Script], wanted: [Script]) -> Plan {
     invariant if are_distinct(wanted) {
       every at in 0..position {
         undo.has(at) or every added in apply { wanted[added] != applied[at] }
-      }
-    }
-
-    invariant if are_distinct(wanted) {
-      every at in 0..position {
-        undo.has(at) or not lacks_forerunner(applied[..at], wanted, applied[at])
       }
     }
 

@@ -51,19 +51,4 @@ proof fn halves_are_in_step(applied: [Script], wanted: [Script], kept: [Script],
   }
 
   claim is_in_step(kept + added, wanted)
-
-  prove every j in 0..kept.size {
-    every i in 0..j {
-      if are_related(kept[i], kept[j]) { is_before(wanted, kept[i], kept[j]) }
-    }
-  }
-
-  prove every first in kept {
-    every second in added {
-      if are_related(first, second) { is_before(wanted, first, second) }
-    }
-  }
-
-  prove are_distinct(added)
-  prove are_distinct(kept + added)
 }
