@@ -9,6 +9,8 @@ SPEC.md is a short brief, so these were decided without the owner.
   user undoes the script by hand, and says so.
 - **Has every script vanished if the folder has?** No: a missing folder changes nothing. But an
   empty one undoes everything, with the usual pauses.
+- **Is a script finished if instep can't tell?** If it never saw the writing, it has to take it to be,
+  once the folder is quiet. If it saw the writing and may have missed the closing, it waits.
 
 ## Rules that always hold
 1. My script is undone with the instructions that were saved when it was applied, whatever has
@@ -38,9 +40,10 @@ SPEC.md is a short brief, so these were decided without the owner.
 - A script that was written to isn't read until it's closed, or `touch`ed, even if it was written
   under another name in the folder and then renamed. That only covers the writes that inotify
   reports for the folder. It leaves out those from before it was watched or from another machine,
-  and a file that's moved in from another folder, hard-linked or swapped with another while it's open.
-- If inotify loses events, that counts as a change. A script that was open still counts as open, so it
-  may need a `touch`.
+  and a file that's moved in from another folder, hard-linked or swapped while it's open.
+- If inotify loses events, that counts as a change. A script that was open still counts as open, so
+  it may need a `touch`.
+- A change that inotify doesn't report may take a second to be noticed, and steps go on meanwhile.
 - A change during a step lets the step finish, and the rest is planned again.
 - The steps that come before a pause are run without asking.
 - An approval lapses unless its step is the very next thing that's done. A pause ends by itself if
