@@ -230,6 +230,28 @@ test "an undo's mark is the saved one, and an approval is good for one run" {
   })
 }
 
+test "marking an applied script's undo as losing data doesn't run that undo unasked" {
+  with_tool(() => {
+    write_script("1", "a1")
+    write_script("2", "b1")
+    expect run_command("sync db").exit_code == 0
+
+    // The script may be edited or renamed at the same time. Its mark holds up no other script.
+    (name, change) = each(("1", "a1"), ("1", "a2"), ("01", "a1"))
+    for gone in ["1", "2"] { remove_file("migrations/{gone}.sql") }
+    write_script(name, change, down: "down loses data")
+    status = run_command("status").stdout
+    approve = sync_until_paused()
+    expect history() == "make a1, make b1, drop b1"
+    code = approve.trim_prefix("approve ")
+    expect status.contains("planned: undo 2.sql\nplanned: undo 1.sql (loses data, code {code})\n")
+
+    expect run_command(approve).exit_code == 0
+    expect run_command("sync db").exit_code == 0
+    expect history() == "make a1, make b1, drop b1, drop a1, make {change}"
+  })
+}
+
 test "an approval doesn't cover an edit of the step" {
   with_tool(() => {
     write_script("1", "a1", up: "up loses data")
