@@ -62,6 +62,21 @@ fn run_pass(setup: Setup, snapshot: Snapshot, edit watcher: Watcher) -> Outcome?
     if step.section().loses_data { approval.collect called and command.run never called }
   }
 
+  // What the folder marks counts too, whatever was saved: no undo runs unapproved while the folder
+  // says that undoing that script, or running those instructions to undo another, loses data.
+  claim before command.run(_, _, step) {
+    if step.direction is :undo and snapshot is :scripts(found) {
+      every script in found {
+        if script.down.loses_data
+            and (script.name == step.script.name
+              or script.down.instructions == step.script.down.instructions) {
+          (last approval.collect returned approved and approved == step)
+            and command.run never called
+        }
+      }
+    }
+  }
+
   // It runs the plan's steps in order, and only reports success once it has run them all.
   claim before command.run(_, _, step) {
     last plan.steps returned planned and planned.get(command.run.calls.size) == step
