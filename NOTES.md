@@ -45,6 +45,8 @@ SPEC.md is a short brief, so these were decided without the owner.
   it may need a `touch`.
 - A change that inotify doesn't report may take a second to be noticed, and steps go on meanwhile.
 - A change during a step lets the step finish, and the rest is planned again.
+- An undo pauses if its saved section is marked as losing data. It also does while the folder marks
+  the undo of a script with the same name, or with the same undo instructions.
 - The steps that come before a pause are run without asking.
 - An approval lapses unless its step is the very next thing that's done. A pause ends by itself if
   the folder no longer calls for its step.

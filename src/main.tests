@@ -216,10 +216,11 @@ test "it pauses before each step that loses data, until that step is approved" {
   })
 }
 
-test "an undo's mark is the saved one, and an approval is good for one run" {
+test "an undo's saved mark still counts, and an approval is good for one run" {
   with_tool(() => {
-    for _ in 0..2 {
+    for round in 0..2 {
       write_script("1", "a1", down: "down loses data")
+      if round > 0 { expect run_command(sync_until_paused()).exit_code == 0 }
       expect run_command("sync db").exit_code == 0
       write_script("1", "a1")
       expect run_command(sync_until_paused()).exit_code == 0

@@ -18,6 +18,17 @@ pub fn Step.section(self) -> read Section {
   }
 }
 
+// Whether the step waits for approval. Marking an applied script is an edit, and so undoes it. That
+// mustn't lose the very data that the mark is for, so the folder's marks count besides the saved
+// one.
+pub fn Step.loses_data(self, wanted: [Script]) -> Bool {
+  if @section().loses_data { return true }
+  @direction is :undo and wanted.any(script => {
+    script.down.loses_data
+      and (script.name == @script.name or script.down.instructions == @script.down.instructions)
+  })
+}
+
 pub fn Step.title(self) -> Text { "{@direction.name} {@script.name}" }
 
 // `undo` has positions among the applied scripts, and `apply` among the wanted ones. Both rise.

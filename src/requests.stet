@@ -29,12 +29,9 @@ pub fn status(scripts: Path, state: Path) {
 
   // There's no plan until it's known what the database has.
   if uncertain is some(found) { return output.describe(:uncertain(found), state) }
-  for step in plan.steps(applied, folder.read_scripts(scripts)) {
-    mark = if step.section().loses_data {
-      " (loses data, code {approval.code_of(step)})"
-    } else {
-      ""
-    }
+  wanted = folder.read_scripts(scripts)
+  for step in plan.steps(applied, wanted) {
+    mark = if step.loses_data(wanted) { " (loses data, code {approval.code_of(step)})" } else { "" }
 
     say("planned: {step.title()}{mark}")
   }
