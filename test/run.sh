@@ -78,6 +78,28 @@ stall() {
 stall 3.sql 3.sql
 stall .draft 4.sql
 
+# Nor is one read that was opened before instep started.
+exec 3> migrations/5.sql
+printf '%s\n' '--! up' 'touch db/5.sql' '--! down' 'true' >&3
+"$PROGRAM" sync sh -e > log 3>&- &
+instep=$!
+wait_for grep -q -e 'still being written: 5.sql' -e 'in step' log
+[ ! -e db/5.sql ] || { echo "half a script was applied"; exit 1; }
+echo 'rm db/5.sql' >&3
+exec 3>&-
+wait $instep
+expect_exit 0 show 5.sql
+expect_text out 'rm db/5.sql'
+
+# inotify reports a new modification time as a write, though no closing will follow.
+"$PROGRAM" sync --settle 2s sh -e > log &
+instep=$!
+wait_for is_watching
+touch -c -m migrations/5.sql
+wait_for grep -q -e 'still being written' -e 'in step' log
+grep -q 'in step' log || { kill $instep; echo "it waited for a script that's closed"; exit 1; }
+wait $instep
+
 # A suggested command can be pasted, whatever the script and the state folder are called.
 mkdir odd
 printf '%s\n' '--! up' 'false' '--! down' 'true' > "odd/-it's \$HOME.sql"
