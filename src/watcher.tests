@@ -168,25 +168,72 @@ test "a script is still open after events are lost, until it's touched or is gon
 type Name = Int where 0 <= it <= 3
 type Action = open(Name) | close(Name) | rename(Name, Name) | look
 
+// Only the first two are scripts.
+const file_names = ["3.sql", "4.sql", ".3.sql", "4.tmp"]
+
+// A watcher, and the file that's open for writing under each of those names.
+type Scene { watcher: Watcher, files: List<io.File?> }
+
+fn Scene.new() -> Scene {
+  Scene { watcher: start(), files: List<io.File?>.filled_by(file_names.size, _ => none) }
+}
+
+fn Scene.act(edit self, action: Action) {
+  match action {
+    :open(at) => if @files[at] is none { @files[at] = start_writing(file_names[at]) }
+    :close(at) => @files[at] = none
+    :rename(from, to) => if from != to and io.exists("scripts/{file_names[from]}") {
+      @files[to] = none
+      io.rename("scripts/{file_names[from]}", "scripts/{file_names[to]}")
+      @files[to] = @files[from].take()
+    }
+    :look => expect (@watcher.settled() == "waiting") == @files[..2].any(file => file is not none)
+  }
+}
+
 test "whatever is written and renamed, it waits just when a script is open" (
   actions: [Action; 12],
 ) {
-  names = ["3.sql", "4.sql", ".3.sql", "4.tmp"]
-  var watcher = start(), files = List<io.File?>.filled_by(names.size, _ => none)
-  for action in actions {
-    match action {
-      :open(at) => if files[at] is none { files[at] = start_writing(names[at]) }
-      :close(at) => files[at] = none
-      :rename(from, to) => if from != to and io.exists("scripts/{names[from]}") {
-        files[to] = none
-        io.rename("scripts/{names[from]}", "scripts/{names[to]}")
-        files[to] = files[from].take()
+  var scene = Scene()
+  for action in actions { scene.act(action) }
+  scene.act(:look)
+}
+
+// What makes inotify's events misleading.
+type Twist = move_in(Name) | touch(Name) | set_time(Name) | replace_folder | restart | lose_events
+
+test "however the events mislead, it waits just when a script is open" (
+  rounds: [(Action, Twist?); 8],
+) {
+  var scene = Scene()
+  for (action, twist) in rounds {
+    scene.act(action)
+    match twist else continue {
+      :move_in(at) => {
+        file = io.open_to_write("draft")
+        file.add(text_of("half"))
+        scene.files[at] = file
+        io.rename("draft", "scripts/{file_names[at]}")
       }
-      :look => expect (watcher.settled() == "waiting") == files[..2].any(file => file is not none)
+      :touch(at) => _ = io.open_to_write("scripts/{file_names[at]}")
+      :set_time(at) => Watch.after(0s, :written, "scripts/{file_names[at]}")
+      :replace_folder => {
+        io.rename("scripts", "previous")
+        _ = scene.watcher.settled()
+        io.rename("previous", "scripts")
+      }
+      :restart => {
+        Scene { files, .. } = take scene
+        scene = Scene { watcher: Watcher("scripts", "state", 500ms), files }
+      }
+      :lose_events => {
+        _ = tasks.limit_waits(1ms, () => Watch.read(scene.watcher.inotify))
+        Watch.emit(-1, :events_lost, false, 0, "")
+      }
     }
   }
 
-  expect (watcher.settled() == "waiting") == files[..2].any(file => file is not none)
+  scene.act(:look)
 }
 
 test "a folder that replaces the first is watched in its turn" {
