@@ -9,8 +9,9 @@ SPEC.md is a short brief, so these were decided without the owner.
   user undoes the script by hand, and says so.
 - **Has every script vanished if the folder has?** No: a missing folder changes nothing. But an
   empty one undoes everything, with the usual pauses.
-- **Is a script finished if instep can't tell?** If it never saw the writing, it has to take it to be,
-  once the folder is quiet. If it saw the writing and may have missed the closing, it waits.
+- **Is a script finished if Linux can't tell whether it's open,** as on a network's disk or if it's
+  another user's? If instep never saw the writing, it has to take it to be, once the folder is quiet.
+  If it saw the writing and may have missed the closing, it waits.
 
 ## Rules that always hold
 1. My script is undone with the instructions that were saved when it was applied, whatever has
@@ -37,12 +38,13 @@ SPEC.md is a short brief, so these were decided without the owner.
 - A script is malformed if it isn't a regular UTF-8 file (a link isn't), has an unknown `--!` line or
   a merge conflict's `<<<<<<<` line, has anything but comments above `--! up`, or has a missing or
   blank section. A section with nothing to do needs a comment.
-- A script that was written to isn't read until it's closed, or `touch`ed, even if it was written
-  under another name in the folder and then renamed. That only covers the writes that inotify
-  reports for the folder. It leaves out those from before it was watched or from another machine,
-  and a file that's moved in from another folder, hard-linked or swapped while it's open.
-- If inotify loses events, that counts as a change. A script that was open still counts as open, so
-  it may need a `touch`.
+- The folder isn't read while any program has a script open for writing. Linux can tell that for the
+  user's own files on a local disk.
+- Where it can't, a script is open from a write that inotify reports until it's closed or `touch`ed,
+  even through a rename in the folder. That leaves out writes from before the folder was watched or
+  from another machine, and a file that's moved in from another folder, hard-linked or swapped while
+  it's open. After lost events or a `touch -c -m`, a closed script may need a `touch`.
+- If inotify loses events, that counts as a change.
 - A change that inotify doesn't report may take a second to be noticed, and steps go on meanwhile.
 - A change during a step lets the step finish, and the rest is planned again.
 - An undo pauses if its saved section is marked as losing data. It also does while the folder marks

@@ -55,7 +55,7 @@ pub fn read_scripts(folder: Path) -> List<Script> {
   scripts
 }
 
-fn script_file(folder: Path, name: Str) -> Path { "{folder}/{name}" }
+pub fn script_file(folder: Path, name: Str) -> Path { "{folder}/{name}" }
 
 // Makes numbers compare by value, so that 9_a.sql comes before 10_a.sql, by putting each one's
 // length in front of it. A file's name is at most 255 bytes, so three digits hold any length.

@@ -1,4 +1,5 @@
-// Follows inotify's events for one folder, to know which files are still being written.
+// Follows inotify's events for one folder, to know which files are still being written when Linux
+// won't say.
 //
 // Every name counts, since a draft may be renamed to a script while it's open.
 import unix { ChangeKind }

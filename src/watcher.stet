@@ -93,7 +93,12 @@ pub fn Watcher.settle(edit self) -> Snapshot? {
     (last Watcher.read_folder returned found and found == snapshot) and not @is_changed
   }
 
-  claim before Watcher.read_folder(_, now) { last Clock.monotonic returned time and time == now }
+  // The folder is only read when no script has been found open.
+  claim before Watcher.read_folder(_, now) {
+    (last Clock.monotonic returned time and time == now)
+      and last Watcher.unfinished_scripts returned unfinished
+      and unfinished.is_empty()
+  }
 
   var has_explained = false
   while not tasks.is_canceled() {
@@ -101,9 +106,13 @@ pub fn Watcher.settle(edit self) -> Snapshot? {
     time_left = @quiet_time - (now - @changed_at)
     if time_left > 0s {
       @poll(min(time_left, listing_interval))
-    } else if not @unfinished_scripts().is_empty() {
+      continue
+    }
+
+    unfinished = @unfinished_scripts()
+    if not unfinished.is_empty() {
       if not has_explained {
-        say("waiting: still being written: {@unfinished_scripts().join(", ")}")
+        say("waiting: still being written: {unfinished.join(", ")}")
         say("  If nothing has it open any more, `touch` it.")
       }
 
@@ -119,11 +128,8 @@ pub fn Watcher.settle(edit self) -> Snapshot? {
 
 // Returns none if the folder changes meanwhile, which could leave some of each version of it.
 fn Watcher.read_folder(edit self, now: ProofOnly<MonotonicTime>) -> Snapshot? {
-  // The quiet time has passed since the last change that was noticed, and no script is open.
+  // The quiet time has passed since the last change that was noticed.
   proved require now - @changed_at >= @quiet_time
-  proved require if @listing is some(listing) {
-    every entry in listing { not @open_files.names.has(entry.0) }
-  }
 
   // The folder is listed and inotify is read afterward, and neither shows a change.
   claim if succeeds and result is some(snapshot) {
@@ -141,8 +147,34 @@ fn Watcher.read_folder(edit self, now: ProofOnly<MonotonicTime>) -> Snapshot? {
 }
 
 fn Watcher.unfinished_scripts(self) -> List<Text> {
+  // Each listed script that's left out was found to be closed.
+  claim if @listing is some(listing) {
+    every entry in listing {
+      result.has(entry.0) or Watcher.is_open(name: entry.0) returned false
+    }
+  }
+
   listing = @listing else return []
-  listing.map(entry => copy entry.0).filter(name => @open_files.names.has(name))
+  var unfinished = List<Text>()
+  for entry in listing {
+    if @is_open(entry.0) { unfinished.push(entry.0) }
+  }
+
+  unfinished
+}
+
+// Linux only tells for this user's files on a local disk. For the rest, inotify's events have to
+// do.
+fn Watcher.is_open(self, name: Str) -> Bool {
+  claim io.is_open_for_writing(folder.script_file(@scripts, name)) called
+  claim every io.is_open_for_writing returned answer {
+    result == (answer else @open_files.names.has(name))
+  }
+
+  claim if io.is_open_for_writing failed _ { result == @open_files.names.has(name) }
+
+  answer = io.is_open_for_writing(folder.script_file(@scripts, name)) catch _ { none }
+  answer else @open_files.names.has(name)
 }
 
 // Waits until a script changes, `wake` is called or the task is canceled.

@@ -111,13 +111,20 @@ test "a change is noticed at once, even if it isn't in the first read or the tas
   expect io.list_names("state") == ["watcher.lock"]
 }
 
+// Linux doesn't say whether another user's files are open, so inotify's events have to do.
+fn watch_as_another_user() { Fs.user = 1000 }
+
 fn start_writing(name: Str) -> io.File {
+  watching_user = copy Fs.user
+  Fs.user = 0
   file = io.open_to_write("scripts/{name}")
+  Fs.user = watching_user
   file.add(text_of("half"))
   file
 }
 
 test "a script isn't read until it's closed, under whatever name it was written" {
+  if each(false, true) { watch_as_another_user() }
   var watcher = start()
   names = each("3.sql", ".draft 3.sql", "3.tmp .draft 3.sql", "4.sql 3.sql").words().list()
   is_prompt = each(false, true)
@@ -134,6 +141,7 @@ test "a script isn't read until it's closed, under whatever name it was written"
 }
 
 test "an open file holds nothing up unless it's a script" {
+  if each(false, true) { watch_as_another_user() }
   var watcher = start()
   _swap_file = start_writing(".1.sql.swp")
   _file = start_writing("3.sql")
@@ -148,7 +156,8 @@ test "an open file holds nothing up unless it's a script" {
   expect watcher.settled() == "new old"
 }
 
-test "a script is still open after events are lost, until it's touched or is gone" {
+test "if Linux can't tell, a script is open after events are lost, until it's touched or is gone" {
+  watch_as_another_user()
   var watcher = start()
   file = start_writing("3.sql")
   Watch.emit(-1, :events_lost, false, 0, "")
@@ -163,6 +172,13 @@ test "a script is still open after events are lost, until it's touched or is gon
     io.remove("scripts/3.sql")
     with Watch = DeafWatch {} { expect watcher.settled() == "old old" }
   }
+}
+
+test "a script that Linux fails to tell about is open if its events say so" {
+  var watcher = start()
+  _file = start_writing("3.sql")
+  for _ in 0..9 { FileInfo.has_writer_in.answer_next(:failed(:other)) }
+  expect watcher.settled() == "waiting"
 }
 
 type Name = Int where 0 <= it <= 3
@@ -194,6 +210,7 @@ fn Scene.act(edit self, action: Action) {
 test "whatever is written and renamed, it waits just when a script is open" (
   actions: [Action; 12],
 ) {
+  if each(false, true) { watch_as_another_user() }
   var scene = Scene()
   for action in actions { scene.act(action) }
   scene.act(:look)
@@ -223,7 +240,8 @@ test "however the events mislead, it waits just when a script is open" (
         io.rename("previous", "scripts")
       }
       :restart => {
-        Scene { files, .. } = take scene
+        Scene { watcher, files } = take scene
+        _ = take watcher
         scene = Scene { watcher: Watcher("scripts", "state", 500ms), files }
       }
       :lose_events => {
@@ -237,6 +255,7 @@ test "however the events mislead, it waits just when a script is open" (
 }
 
 test "a folder that replaces the first is watched in its turn" {
+  if each(false, true) { watch_as_another_user() }
   var watcher = start()
   _left_behind = start_writing("1.sql")
   if each(false, true) { io.rename("scripts", "previous") } else { io.remove_tree("scripts") }
