@@ -33,6 +33,12 @@ expect_exit 4 sync sh -e
 expect_text out 'left a process running'
 expect_exit 0 resolve 2.sql undone
 
+# Nor has it rolled that work back, whatever its exit code says.
+script 2 'sleep 60 & exit 1' 'true'
+expect_exit 4 sync --rolled-back 1 sh -e
+expect_text out 'left a process running'
+expect_exit 0 resolve 2.sql undone
+
 # wait_for TEST...: waits up to twenty seconds for the test to pass.
 wait_for() {
   for _ in $(seq 200); do
