@@ -44,10 +44,9 @@ pub fn run(command: UserCommand, ledger: Ledger, step: Step) -> Ending {
       and options.group is :tree(_)
   }
 
-  // It only reports the exit code that the command gave, and success if nothing was left running.
+  // It only reports the exit code that the command gave, and only if nothing had to be killed.
   claim if result is :exited(code) {
-    (last exec.run returned ran and ran.status == :exited(code))
-      or (code != 0 and any exec.run failed error { error.result.status == :exited(code) })
+    last exec.run returned ran and ran.complete and ran.status == :exited(code)
   }
 
   // It only says that the command never ran if it wasn't tried, or the system refused to start it.
