@@ -84,7 +84,7 @@ pub fn run(command: UserCommand, ledger: Ledger, step: Step) -> Ending {
 
 fn ending_of(run: exec.RunResult, program: Str) -> Ending {
   match run.status {
-    :exited(0) if not run.complete =>
+    :exited(_) if not run.complete =>
       :cut_short("the command left a process running, which was killed")
     :exited(code) => :exited(code)
     :killed(signal) => :cut_short("the command was killed by signal {signal}")
