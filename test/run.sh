@@ -130,3 +130,23 @@ for count in 1000 10000; do
   expect_text out 'in step: 1 script applied'
   test ! -e db/removed
 done
+
+# Git doesn't switch the records along with the scripts, even if their folder was already there.
+if command -v git > /dev/null; then
+  git init -q -b main project
+  cd project
+  mkdir migrations .instep
+  commit() { git add -A && git -c user.name=test -c user.email=test@example.com commit -qm "$1"; }
+  echo out > .gitignore
+  script 1 'true' 'true'
+  expect_exit 0 sync sh -e
+  commit main
+  git switch -qc other
+  script 2 'touch ../db/other' 'rm ../db/other'
+  expect_exit 0 sync sh -e
+  commit other
+  git switch -q main
+  expect_exit 0 sync sh -e
+  expect_text out 'undo 2.sql'
+  test ! -e ../db/other
+fi
