@@ -4,7 +4,8 @@ import io
 import tasks
 import unix
 import server/scenarios {
-  CommandResult, kill, power_loss, remove_file, run_command, start_command, wait, write_file,
+  CommandResult, kill, power_loss, read_file, remove_file, run_command, start_command, wait,
+  write_file,
 }
 
 port Database {
@@ -112,6 +113,19 @@ test "the state can be kept in the folder of scripts" {
   with_tool(() => {
     write_script("1", "a1")
     expect run_command("--state migrations sync db").exit_code == 0 and history() == "make a1"
+  })
+}
+
+test "whatever was there and whatever fails, git is told to ignore the records" {
+  set_time_limit(120s)
+  with_tool(() => {
+    write_script("1", "a1")
+    state = each(".instep", "migrations")
+    _ = simulate(() => run_command("--state {state} sync db"))
+    _ = run_command("--state {state} sync db")
+    expect read_file("{state}/records/000001.json") is not none
+    expect ["{state}", "{state}/records"].any(above => read_file("{above}/.gitignore") == "*\n")
+    expect read_file("migrations/.gitignore") is none
   })
 }
 
