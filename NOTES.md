@@ -59,4 +59,5 @@ SPEC.md is a short brief, so these were decided without the owner.
   commands wait for 5 seconds and then give up.
 - A watcher carries on after a problem with the scripts or a step, but exits if its state folder is
   removed, is damaged or can't be written.
-- A new state folder has a .gitignore, so that git doesn't switch it along with the scripts.
+- The records and the pause are in a subfolder with a .gitignore, so that git doesn't switch them along
+  with the scripts. The state folder itself only gets one if instep makes it.

@@ -5,7 +5,7 @@ import codec
 import io
 import json { Json }
 import sha256
-import ./ledger { Damaged, Ledger }
+import ./ledger { Damaged, Ledger, records_folder }
 import ./plan { Step }
 
 data Pause { step: Step, is_approved: Bool }
@@ -41,7 +41,8 @@ pub fn collect(ledger: Ledger) -> Step? {
   if pause.is_approved { pause.step } else { none }
 }
 
-fn pause_file(ledger: Ledger) -> Path { "{ledger.folder}/pause.json" }
+// It's among the records, which git ignores, so that a checkout can't bring an approval back.
+fn pause_file(ledger: Ledger) -> Path { "{records_folder(ledger.folder)}/.pause.json" }
 
 fn save_pause(ledger: Ledger, pause: Pause) { io.save(pause_file(ledger), json.encode(pause)) }
 

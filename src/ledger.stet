@@ -32,14 +32,16 @@ pub type Ledger { pub readonly folder: Path, pub readonly lock: io.Lock, entries
   }
 
 pub fn create_if_missing(folder: Path) {
-  if not io.exists(folder) {
-    io.make_folders(folder)
+  // A folder that's already there may hold the user's own files.
+  if not io.exists(folder) { make_ignored_folder(folder) }
 
-    // If git tracked the records, switching branches would replace them along with the scripts.
-    io.save("{folder}/.gitignore", "*\n")
-  }
+  // If git tracked the records, switching branches would replace them along with the scripts.
+  make_ignored_folder(records_folder(folder))
+}
 
-  io.make_folders(records_folder(folder))
+fn make_ignored_folder(folder: Path) {
+  io.make_folders(folder)
+  if not io.exists("{folder}/.gitignore") { io.save("{folder}/.gitignore", "*\n") }
 }
 
 pub fn Ledger.open(folder: Path, wait: Duration) -> Ledger {
@@ -68,7 +70,7 @@ pub fn Ledger.open(folder: Path, wait: Duration) -> Ledger {
 
   var entries = List<Entry>()
   for name in io.list_names(records_folder(folder)) {
-    // A save that's interrupted leaves a hidden file.
+    // Hidden files aren't records: the .gitignore, the pause, and what an interrupted save leaves.
     if not name.starts_with(".") { entries.push(read_entry(folder, name)) }
   }
 
@@ -76,7 +78,7 @@ pub fn Ledger.open(folder: Path, wait: Duration) -> Ledger {
   Ledger { folder, lock, entries }
 }
 
-fn records_folder(folder: Path) -> Path { "{folder}/records" }
+pub fn records_folder(folder: Path) -> Path { "{folder}/records" }
 
 fn file_name(number: Int) -> Text { "{number.zero_pad(6)}.json" }
 

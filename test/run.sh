@@ -149,4 +149,15 @@ if command -v git > /dev/null; then
   expect_exit 0 sync sh -e
   expect_text out 'undo 2.sql'
   test ! -e ../db/other
+
+  # Nor can it bring back an approval that has been used.
+  printf '%s\n' '--! up loses data' 'true' '--! down' 'true' > migrations/2.sql
+  expect_exit 3 sync sh -e
+  expect_exit 0 approve "$(sed -n 's/.*instep approve //p' out)"
+  commit approved
+  expect_exit 0 sync sh -e
+  rm migrations/2.sql
+  expect_exit 0 sync sh -e
+  git checkout -q .
+  expect_exit 3 sync sh -e
 fi
