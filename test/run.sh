@@ -131,6 +131,29 @@ for count in 1000 10000; do
   test ! -e db/removed
 done
 
+# Nor is one that keeps the file's size and time, and so doesn't show in a listing.
+sed 's/^os.remove.*/os.system("cp -p edited.sql noisy\/2.sql; sleep 1")/' noise.py > edit.py
+printf '%s\n' '--! up' 'python3 edit.py 1000' '--! down' 'true' > noisy/1.sql
+printf '%s\n' '--! up' 'touch db/old' '--! down' 'true' > noisy/2.sql
+sed s/old/new/ noisy/2.sql > edited.sql
+touch -r noisy/2.sql edited.sql
+expect_exit 0 --scripts noisy --state state-edited sync sh -e
+[ ! -e db/old ] || { echo "a script was applied after it was edited"; exit 1; }
+test -e db/new
+
+# inotify doesn't report that a link leads to another folder, or a write through a hard link.
+mkdir first second
+ln -s first current
+printf '%s\n' '--! up' 'ln -sfn second current' '--! down' 'true' > first/1.sql
+printf '%s\n' '--! up' 'touch db/stale' '--! down' 'true' > first/2.sql
+printf '%s\n' '--! up' 'echo true >> other-name' '--! down' 'true' > second/1.sql
+printf '%s\n' '--! up' 'true' '--! down' 'true' > second/2.sql
+ln second/2.sql other-name
+expect_exit 0 --scripts current --state state-linked sync sh -e
+[ ! -e db/stale ] || { echo "a script from the previous folder was applied"; exit 1; }
+expect_exit 0 --scripts current --state state-linked status
+if grep planned out; then echo "it wasn't in step"; exit 1; fi
+
 # Git doesn't switch the records along with the scripts, even if their folder was already there.
 if command -v git > /dev/null; then
   git init -q -b main project
