@@ -91,6 +91,11 @@ fn run_pass(setup: Setup, snapshot: Snapshot, edit watcher: Watcher) -> Outcome?
   claim before command.run(_, _, _) { is_folder_unchanged() }
   claim if succeeds and result is some(:in_step(_)) { is_folder_unchanged() }
 
+  // Success doesn't rest on inotify alone: the folder was listed after the last step.
+  claim if succeeds and result is some(:in_step(_)) {
+    Watcher.list_folder returned _ and after command.run returned _ { Watcher.list_folder returned _ }
+  }
+
   var ledger = Ledger.open(setup.state, forever)
   approved = approval.collect(ledger)
   if ledger.uncertain() is some(uncertain) { return :uncertain(uncertain) }

@@ -1,3 +1,4 @@
+import file_details
 import system { Disks, FakeDisk, FakeStdout }
 import unix { FakeWatch }
 
@@ -109,6 +110,40 @@ test "a change is noticed at once, even if it isn't in the first read or the tas
   for _ in 0..each(0, 3) { Watch.read.answer_next(each(:ok([other]), :timed_out)) }
   expect tasks.limit_waits(each(0s, 1m), () => watcher.has_changed())
   expect io.list_names("state") == ["watcher.lock"]
+}
+
+type Edit = rewrite | remove | add | rewrite_keeping_time | replace_folder_above
+
+test "any change is noticed before the next step, however long the last took" (
+  change: Edit,
+  other_events: u8,
+) {
+  io.make_folders("state")
+  for above in ["db", "next"] { io.make_folders("./{above}/scripts") }
+  script: Path = "db/scripts/1.sql"
+  io.save(script, text_of("old"))
+  var watcher = Watcher("db/scripts", "state", 500ms)
+  expect watcher.settled() == "old"
+
+  match change {
+    :rewrite => io.save(script, text_of("new"))
+    :remove => io.remove(script)
+    :add => io.save("db/scripts/2.sql", text_of("new"))
+    :rewrite_keeping_time => {
+      modified = io.open(script).stat().modified
+      io.open_to_write(script).write_at(0, text_of("new"))
+      file_details.set_times(script, modified, modified)
+    }
+    :replace_folder_above => {
+      io.rename("db", "previous")
+      io.rename("next", "db")
+    }
+  }
+
+  _ = tasks.sleep(each(0s, 5s))
+  other = Change { id: watcher.state_watch, kind: :written, name: copy "instructions".bytes }
+  for _ in 0..other_events { Watch.read.answer_next(:ok([other])) }
+  expect watcher.has_changed()
 }
 
 // Linux doesn't say whether another user's files are open, so inotify's events have to do.
