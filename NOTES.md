@@ -45,7 +45,9 @@ SPEC.md is a short brief, so these were decided without the owner.
   from another machine, and a file that's moved in from another folder, hard-linked or swapped while
   it's open. After lost events or a `touch -c -m`, a closed script may need a `touch`.
 - If inotify loses events, that counts as a change.
-- A change that inotify doesn't report may take a second to be noticed, and steps go on meanwhile.
+- A change that inotify doesn't report, as from another machine, may take a second to be noticed, and
+  steps go on meanwhile. It's noticed before the database is said to be in step, unless it keeps the
+  file's size and time. A folder that's replaced is noticed before the next step.
 - A change during a step lets the step finish, and the rest is planned again.
 - An undo pauses if its saved section is marked as losing data. It also does while the folder marks
   the undo of a script with the same name, or with the same undo instructions.

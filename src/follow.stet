@@ -93,7 +93,8 @@ fn run_pass(setup: Setup, snapshot: Snapshot, edit watcher: Watcher) -> Outcome?
 
   // Success doesn't rest on inotify alone: the folder was listed after the last step.
   claim if succeeds and result is some(:in_step(_)) {
-    Watcher.list_folder returned _ and after command.run returned _ { Watcher.list_folder returned _ }
+    Watcher.list_folder returned _
+      and after command.run returned _ { Watcher.list_folder returned _ }
   }
 
   var ledger = Ledger.open(setup.state, forever)
@@ -128,6 +129,7 @@ fn run_pass(setup: Setup, snapshot: Snapshot, edit watcher: Watcher) -> Outcome?
     plan.is_in_step(ledger.recorded(), wanted)
   }
 
+  watcher.list_folder()
   if watcher.has_changed() { none } else { :in_step(wanted.size) }
 }
 

@@ -186,8 +186,12 @@ pub fn Watcher.wait_for_news(edit self) {
 // Whether the last snapshot is out of date.
 pub fn Watcher.has_changed(edit self) -> Bool {
   claim if succeeds { result == @is_changed }
-  claim if succeeds and not result { Watcher.read_up_to_now returned _ }
+  claim if succeeds and not result {
+    Watcher.renew_watch returned _ and Watcher.read_up_to_now returned _
+  }
 
+  // The path may lead to another folder by now. Asking costs far less than a listing.
+  @renew_watch()
   if not @is_changed { tasks.uncanceled(forever, () => @read_up_to_now()) }
   @is_changed
 }
@@ -204,9 +208,9 @@ fn Watcher.read_up_to_now(edit self) {
   io.remove("{@state}/{name}", durable: false)
   @awaited_marker = name
 
-  // If the marker doesn't come, the next listing has to do.
-  sent_at = Clock.monotonic()
-  while @awaited_marker is not none and not @is_changed and @listed_at <= sent_at {
+  // If the marker doesn't come, the listing that falls due meanwhile has to do.
+  deadline = Clock.monotonic() + listing_interval
+  while @awaited_marker is not none and not @is_changed and Clock.monotonic() < deadline {
     @poll(listing_interval)
   }
 }
@@ -286,7 +290,8 @@ fn Watcher.handle(edit self, change: Change) {
   if change.kind is :watch_ended or folder.is_script_name(name) { @note_change() }
 }
 
-fn Watcher.list_folder(edit self) {
+// Looks for a change that inotify didn't report.
+pub fn Watcher.list_folder(edit self) {
   claim if succeeds {
     (last list_scripts(path) returned listing and path == @scripts and listing == @listing)
       and (@listing == old @listing or @is_changed)
