@@ -112,6 +112,8 @@ test "edited and vanished scripts are undone with their originals, and others ar
 test "the state can be kept in the folder of scripts" {
   with_tool(() => {
     write_script("1", "a1")
+    expect run_command("--state migrations status")
+      == CommandResult { stdout: "planned: apply 1.sql\n" }
     expect run_command("--state migrations sync db").exit_code == 0 and history() == "make a1"
   })
 }
