@@ -2,7 +2,7 @@
 import io
 import ./approval
 import ./folder
-import ./ledger { Ledger, Presence, Uncertain }
+import ./ledger { Ledger, Presence, Uncertain, records_folder }
 import ./output { say }
 import ./plan
 import ./script { Script }
@@ -18,7 +18,7 @@ fn open_ledger(state: Path) -> Ledger {
 
 pub fn status(scripts: Path, state: Path) {
   var applied = List<Script>(), uncertain: Uncertain? = none
-  if io.exists(state) {
+  if io.exists(records_folder(state)) {
     ledger = open_ledger(state)
     (applied, uncertain) = (ledger.scripts(), ledger.uncertain())
   }
