@@ -107,12 +107,23 @@ grep -q 'in step' log || { kill $instep; echo "it waited for a script that's clo
 wait $instep
 
 # A suggested command can be pasted, whatever the script and the state folder are called.
-mkdir odd
-printf '%s\n' '--! up' 'false' '--! down' 'true' > "odd/-it's \$HOME.sql"
-expect_exit 4 --scripts odd --state 'my state' sync sh -e
 instep() { "$PROGRAM" "$@"; }
-eval "$(sed -n 's/.*none of them, run: //p' out)" > out
+
+# fail_and_paste SCRIPT STATE: has the script fail, and resolves it as instep says to.
+fail_and_paste() {
+  rm -rf odd
+  mkdir odd
+  printf '%s\n' '--! up' 'false' '--! down' 'true' > "odd/$1.sql"
+  expect_exit 4 --scripts odd --state "$2" sync sh -e
+  eval "$(sed -n 's/.*none of them, run: //p' out)" > out
+  expect_text out '.sql is undone'
+}
+
+fail_and_paste "-it's \$HOME" 'my state'
 expect_text out "resolved: -it's \$HOME.sql is undone"
+
+# A right-to-left mark and a Latin-1 letter aren't printed as they are.
+fail_and_paste "$(printf '1_\327\251\342\200\217')" "$(printf 'caf\351')"
 
 # A change isn't missed behind other events, whether or not they overflow inotify's queue.
 cat > noise.py <<'END'
