@@ -125,6 +125,12 @@ expect_text out "resolved: -it's \$HOME.sql is undone"
 # A right-to-left mark and a Latin-1 letter aren't printed as they are.
 fail_and_paste "$(printf '1_\327\251\342\200\217')" "$(printf 'caf\351')"
 
+# Between them, these names have every byte that a name can.
+for range in '1, 128' '128, 256'; do
+  name=$(python3 -c "import os; os.write(1, b'-' + bytes(range($range)).replace(b'/', b''))")
+  fail_and_paste "$name" "./$name"
+done
+
 # A change isn't missed behind other events, whether or not they overflow inotify's queue.
 cat > noise.py <<'END'
 import os, sys
