@@ -23,7 +23,7 @@ pub fn describe(outcome: Outcome, state: Path) {
   instep = if state.display() == ledger.default_folder {
     "instep"
   } else {
-    "instep --state={shlex.quote(state.display())}"
+    "instep --state={as_word(state.display())}"
   }
 
   match outcome {
@@ -50,5 +50,16 @@ pub fn describe(outcome: Outcome, state: Path) {
 }
 
 fn as_operand(name: Str) -> Text {
-  if name.starts_with("-") { "-- {shlex.quote(name)}" } else { shlex.quote(name) }
+  if name.starts_with("-") { "-- {as_word(name)}" } else { as_word(name) }
+}
+
+// If `say` would alter the name, the shell is left to spell it out.
+fn as_word(name: Str) -> Text {
+  if printf.replace_control_chars(name) == name { return shlex.quote(name) }
+  escaped = system.raw_name_bytes(name).map(byte => {
+    is_plain = byte.is_letter() or byte.is_digit() or byte is '_' | '.' | '/'
+    if is_plain { "{Char(byte)}" } else { "\\{Int(byte).to_radix(8, width: 3)}" }
+  })
+
+  "\"$(printf '{escaped.join("")}')\""
 }
