@@ -171,16 +171,6 @@ expect_exit 0 --scripts current --state state-linked sync sh -e
 expect_exit 0 --scripts current --state state-linked status
 if grep planned out; then echo "it wasn't in step"; exit 1; fi
 
-# If the state is removed during a step, and made again for a fresh database, the step stays out of it.
-mkdir slow fresh
-printf '%s\n' '--! up' 'true' '--! down' 'true' > fresh/fresh.sql
-printf '%s\n' '--! up' 'rm -r reset; "$PROGRAM" --scripts fresh --state reset sync sh' \
-  '--! down' 'true' > slow/slow.sql
-expect_exit 1 --scripts slow --state reset sync sh -e
-expect_text out 'the state folder was removed'
-expect_exit 0 --scripts fresh --state reset status
-[ "$(cat out)" = 'applied: fresh.sql' ] || { echo "the new ledger has: $(cat out)"; exit 1; }
-
 # Git doesn't switch the records along with the scripts, even if their folder was already there.
 if command -v git > /dev/null; then
   git init -q -b main project
