@@ -168,6 +168,9 @@ fn take_step(setup: Setup, edit ledger: Ledger, step: Step) -> Outcome? {
   // allow(slow-guard): looking through the ledger costs far less than starting the command.
   ledger.begin(step)
   ending = command.run(setup.command, ledger, step)
+
+  // A step can take long enough for the user to start again, with a new database and a new ledger.
+  if not ledger.is_in_place() { fail watcher.Problem.state_removed }
   match judge(ending, step.direction, setup.command.rollback_codes) {
     :done => {
       ledger.conclude(if step.direction is :apply { :applied } else { :undone })

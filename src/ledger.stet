@@ -2,6 +2,7 @@
 //
 // Each script has a file in records/, numbered in the order of applying. A step only changes its
 // own script's file, so every change is one atomic save or removal.
+import file_details
 import io
 import json { Json }
 import ./plan { Direction, Step }
@@ -110,6 +111,13 @@ fn read_entry(folder: Path, name: Str) -> Entry {
   }
 
   fail Damaged { file: path.display(), reason: "that isn't a record's name" }
+}
+
+// False if the records that were locked have been removed, even if there are others in their place.
+pub fn Ledger.is_in_place(self) -> Bool {
+  locked = file_details.metadata_of(@lock.file)
+  found = io.stat(records_folder(@folder)) else return false
+  (found.device, found.inode) == (locked.device, locked.inode)
 }
 
 pub spec fn Ledger.recorded(self) -> [Script] { @entries.map(entry => entry.record.script) }
