@@ -142,6 +142,22 @@ test "nothing is undone while a script is malformed, or the folder is missing" {
   })
 }
 
+test "nothing runs if a backup that's copied over the state leaves a script in it twice" {
+  with_tool(() => {
+    write_script("2", "a1")
+    expect run_command("sync db").exit_code == 0
+    backup = read_file(".instep/records/000001.json") else panic("it was applied")
+    write_script("1", "a0")
+    expect run_command("sync db").exit_code == 0
+
+    write_file(".instep/records/000001.json", backup)
+    remove_file("migrations/1.sql")
+    refused = run_command("sync db")
+    expect refused.exit_code == 1 and refused.stderr.contains("2.sql is recorded twice")
+    expect history() == "make a1, drop a1, make a0, make a1"
+  })
+}
+
 test "a script isn't undone beneath one that names its table in a way that can't be read" {
   with_tool(() => {
     write_script("1", "a1")
