@@ -125,9 +125,7 @@ fn run_pass(setup: Setup, snapshot: Snapshot, edit watcher: Watcher) -> Outcome?
   }
 
   // This is a rule, and not a step of a proof: success means that the ledger matches the snapshot.
-  prove if plan.are_distinct(applied) and plan.are_distinct(wanted) {
-    plan.is_in_step(ledger.recorded(), wanted)
-  }
+  prove if plan.are_distinct(wanted) { plan.is_in_step(ledger.recorded(), wanted) }
 
   watcher.list_folder()
   if watcher.has_changed() { none } else { :in_step(wanted.size) }

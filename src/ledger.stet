@@ -64,6 +64,9 @@ pub fn Ledger.open(folder: Path, wait: Duration) -> Ledger {
     }
   }
 
+  // No script is there twice, which the planner relies on.
+  claim if succeeds { plan.are_distinct(result.recorded()) }
+
   lock = io.lock("{folder}/records/", wait)
 
   // A process that was killed may have left a change that's visible, but not yet durable.
