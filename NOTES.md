@@ -61,5 +61,6 @@ SPEC.md is a short brief, so these were decided without the owner.
   commands wait for 5 seconds and then give up.
 - A watcher carries on after a problem with the scripts or a step, but exits if its state folder is
   removed, is damaged or can't be written. If it's removed during a step, the step isn't recorded.
+- A state folder that has two records of one script's name is damaged.
 - The records and the pause are in a subfolder with a .gitignore, so that git doesn't switch them along
   with the scripts. The state folder itself only gets one if instep makes it.

@@ -79,7 +79,26 @@ pub fn Ledger.open(folder: Path, wait: Duration) -> Ledger {
   }
 
   entries.sort_by(entry => entry.number)
+  refuse_twins(folder, entries)
   Ledger { folder, lock, entries }
+}
+
+// A script is undone before another of its name is applied, so twins were copied in from elsewhere.
+fn refuse_twins(folder: Path, entries: [Entry]) {
+  claim if succeeds { plan.are_distinct(entries.map(entry => entry.record.script)) }
+
+  var names = Set<Text>()
+  for done, entry in entries {
+    invariant every later in 0..done {
+      names.has(entries[later].record.script.name)
+        and every at in 0..later { entries[at].record.script != entries[later].record.script }
+    }
+
+    name = entry.record.script.name
+    if not names.add(name) {
+      fail Damaged { file: records_folder(folder).display(), reason: "{name} is recorded twice" }
+    }
+  }
 }
 
 pub fn records_folder(folder: Path) -> Path { "{folder}/records" }

@@ -27,6 +27,11 @@ fn start_with(scripts: [Script]) {
 test "scripts are read back whole, in the order that they were applied" (scripts: List<Script>) {
   start_with(scripts)
   Disk.restart(0)
+  if Set.of(scripts.map(script => copy script.name)).size < scripts.size {
+    expect reopened() fails Damaged { .. }
+    return
+  }
+
   ledger = reopened()
   expect ledger.scripts() == scripts.map(script => script.without_unclear_tables())
   expect ledger.uncertain() is none
