@@ -12,6 +12,17 @@ SPEC.md is a short brief, so these were decided without the owner.
 - **Is a script finished if Linux can't tell whether it's open,** as on a network's disk or if it's
   another user's? If instep never saw the writing, it has to take it to be, once the folder is quiet.
   If it saw the writing and may have missed the closing, it waits.
+- **Should a change to the marks alone just update the saved script?** Today it's an edit, so adding
+  `loses data` leads to a pause before an undo. The new mark isn't saved until the script is redone,
+  so if the file vanishes first, the undo runs unasked.
+- **Should instep wait for git?** It only waits for `--settle`. A checkout that stalls for longer, as
+  for a large download, has scripts undone meanwhile. It could also wait for .git/index.lock to go.
+- **Is `users.id` a column?** It's read as the table `id` in the schema `users`, so its script is left
+  in place when `users` is undone. Counting both parts would tie all of `public`'s tables together.
+- **Does V1.1__b.sql come after V1__a.sql,** as in Flyway? Today it comes first, since `.` sorts before
+  `_`. Changing that would redo scripts in any folder that has such names.
+- **Should the state folder be private?** Its files get the usual permissions, so others can read the
+  saved copy of a script that they couldn't read.
 
 ## Rules that always hold
 1. My script is undone with the instructions that were saved when it was applied, whatever has
@@ -34,10 +45,10 @@ SPEC.md is a short brief, so these were decided without the owner.
   `_`, `$` and single hyphens inside it. Anything else after `--! tables`, such as `orders(id)` or
   `public.*`, makes the script malformed. If an earlier version applied such a script, its saved
   original counts as declaring no tables.
-- Hidden files and subfolders are ignored, so a script that's moved into a subfolder has vanished.
-- A script is malformed if it isn't a regular UTF-8 file (a link isn't), has an unknown `--!` line or
-  a merge conflict's `<<<<<<<` line, has anything but comments above `--! up`, or has a missing or
-  blank section. A section with nothing to do needs a comment.
+- Hidden files and what's in subfolders are ignored, so a script that's moved into one has vanished.
+- A script is malformed if it isn't a regular UTF-8 file (a link isn't, nor is a folder named x.sql),
+  has an unknown `--!` line or a merge conflict's `<<<<<<<` line, has anything but comments above
+  `--! up`, or has a missing or blank section. A section with nothing to do needs a comment.
 - The folder isn't read while any program has a script open for writing. Linux can tell that for the
   user's own files on a local disk.
 - Where it can't, a script is open from a write that inotify reports until it's closed or `touch`ed,
@@ -56,7 +67,8 @@ SPEC.md is a short brief, so these were decided without the owner.
   the folder no longer calls for its step.
 - A failed undo is uncertain even with a `--rolled-back` code. Those codes go from 1 to 127.
 - A command that can't be started changes nothing, and leaves nothing uncertain.
-- A process that the command leaves running is killed after 2 seconds, and the step is uncertain.
+- A process that the command leaves running is killed after 2 seconds, and the step is uncertain,
+  whatever the exit code.
 - Only one `watch` or `sync` can use a state folder at a time. While steps are running, the other
   commands wait for 5 seconds and then give up.
 - A watcher carries on after a problem with the scripts or a step, but exits if its state folder is
