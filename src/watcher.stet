@@ -93,11 +93,13 @@ pub fn Watcher.settle(edit self) -> Snapshot? {
     (last Watcher.read_folder returned found and found == snapshot) and not @is_changed
   }
 
-  // The folder is only read when no script has been found open.
-  claim before Watcher.read_folder(_, now) {
-    (last Clock.monotonic returned time and time == now)
-      and last Watcher.unfinished_scripts returned unfinished
-      and unfinished.is_empty()
+  claim before Watcher.read_folder(_, now) { last Clock.monotonic returned time and time == now }
+
+  // The folder is only read if no script was found open, since the latest events and listing.
+  claim before Watcher.read_folder(_, _) {
+    (last Watcher.unfinished_scripts returned unfinished and unfinished.is_empty())
+      and (after Watcher.handle returned _ { Watcher.unfinished_scripts returned _ })
+      and after Watcher.list_folder returned _ { Watcher.unfinished_scripts returned _ }
   }
 
   var has_explained = false
