@@ -40,8 +40,14 @@ FakeDatabase is Database {
 with scenarios, Database = FakeDatabase {}
 
 // Takes a second before its change and another after, so that a test can interrupt it in either.
-fn db(_program: Str) -> u8 {
+// As `cat`, it only prints the instructions.
+fn db(program: Str) -> u8 {
   instructions = io.read_stdin() catch _ { return 2 }
+  if program == "cat" {
+    io.write_stdout(instructions) catch _ { return 2 }
+    return 0
+  }
+
   _ = tasks.sleep(1s)
   code = Database.execute(instructions.utf8_lossy())
   _ = tasks.sleep(1s)
@@ -283,6 +289,83 @@ test "marking an applied script's undo as losing data doesn't run that undo unas
     expect run_command("sync db").exit_code == 0
     expect history() == "make a1, make b1, drop b1, drop a1, make {change}"
   })
+}
+
+test "a new mark costs no data, even if its file then vanishes" {
+  with_tool(() => {
+    write_script("1", "a1")
+    write_script("2", "a2")
+    expect run_command("sync db").exit_code == 0
+
+    write_script("1", "a1", down: "down loses data")
+    expect run_command("sync db") == CommandResult { stdout: "in step: 2 scripts applied\n" }
+    power_loss()
+
+    for gone in ["1", "2"] { remove_file("migrations/{gone}.sql") }
+    _ = sync_until_paused()
+    expect history() == "make a1, make a2, drop a2"
+  })
+}
+
+test "a mark that came later has the pause, the code and the saved script of one that was there" {
+  with_tool(() => {
+    users = "--! tables users\n--! up\nCREATE TABLE users (id);\n--! down\nDROP TABLE users;\n"
+    posts = "--! tables posts, users\n--! up\nCREATE TABLE posts (id, user_id);\n--! down\nDROP TABLE posts;\n"
+    tags = "--! tables tags\n--! up\nCREATE TABLE tags (id);\n--! down\nDROP TABLE tags;\n"
+    in_step = CommandResult { stdout: "in step: 3 scripts applied\n" }
+    paused = CommandResult {
+      exit_code: 3,
+      stdout: """
+        paused: undo 3_tags.sql loses data
+          | DROP TABLE tags;
+          To go on, run: instep approve ce215654
+
+        """,
+    }
+
+    write_file("migrations/1_users.sql", users)
+    write_file("migrations/2_posts.sql", posts)
+    write_file("migrations/3_tags.sql", tags)
+    expect run_command("sync --settle 0s cat").stdout == """
+      apply 1_users.sql
+      CREATE TABLE users (id);
+      apply 2_posts.sql
+      CREATE TABLE posts (id, user_id);
+      apply 3_tags.sql
+      CREATE TABLE tags (id);
+      in step: 3 scripts applied
+
+      """
+
+    write_file("migrations/1_users.sql", with_mark(users, "down"))
+    write_file("migrations/2_posts.sql", with_mark(posts, "up"))
+    expect run_command("sync --settle 0s cat") == in_step
+
+    write_file("migrations/3_tags.sql", with_mark(tags, "down").replace("(id)", "(id, name)"))
+    expect run_command("sync --settle 0s cat") == paused
+
+    write_file("other/1_notes.sql", tags.replace("tags", "notes"))
+    expect run_command("--scripts other sync --settle 0s cat") == paused
+
+    write_file("migrations/1_users.sql", users)
+    write_file("migrations/3_tags.sql", tags)
+    expect run_command("sync --settle 0s cat") == in_step
+    expect run_command("--scripts other status").stdout == """
+      applied: 1_users.sql
+      applied: 2_posts.sql
+      applied: 3_tags.sql
+      planned: undo 3_tags.sql (loses data, code ce215654)
+      planned: undo 2_posts.sql
+      planned: undo 1_users.sql (loses data, code 08eb7927)
+      planned: apply 1_notes.sql
+
+      """
+    expect run_command("show 1_users.sql") == CommandResult { stdout: with_mark(users, "down") }
+  })
+}
+
+fn with_mark(script: Str, section: Str) -> Text {
+  script.replace("--! {section}\n", "--! {section} loses data\n")
 }
 
 test "an approval doesn't cover an edit of the step" {
