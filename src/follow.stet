@@ -57,6 +57,18 @@ fn run_pass(setup: Setup, snapshot: Snapshot, edit watcher: Watcher) -> Outcome?
       and command.run never called
   }
 
+  // By then the ledger has every mark that the folder gives an undo, so that it outlasts the file.
+  claim before plan.steps(applied, wanted) {
+    every saved in applied {
+      every script in wanted {
+        if script.down.loses_data
+            and (script.name == saved.name or script.down.instructions == saved.down.instructions) {
+          saved.down.loses_data
+        }
+      }
+    }
+  }
+
   // A pass collects one approval, and only its first step can use it.
   claim before command.run(_, _, step) {
     if step.section().loses_data { approval.collect called and command.run never called }

@@ -58,11 +58,12 @@ fn with_tool(scene: fn()) {
   scenarios.run(main, autostart: false, other_programs: db, scene)
 }
 
+fn script_text(change: Str, up: Str, down: Str) -> Text {
+  "--! tables {change[..1]}\n--! {up}\nmake {change}\n--! {down}\ndrop {change}\n"
+}
+
 fn write_script(name: Str, change: Str, up: Str = "up", down: Str = "down") {
-  write_file(
-    "migrations/{name}.sql",
-    "--! tables {change[..1]}\n--! {up}\nmake {change}\n--! {down}\ndrop {change}\n",
-  )
+  write_file("migrations/{name}.sql", script_text(change, up, down))
 }
 
 fn history() -> Text { Database.history.join(", ") }
@@ -366,6 +367,78 @@ test "a mark that came later has the pause, the code and the saved script of one
 
 fn with_mark(script: Str, section: Str) -> Text {
   script.replace("--! {section}\n", "--! {section} loses data\n")
+}
+
+// One of the forms that a script's file takes. Renaming it keeps its place and its instructions.
+data Variant { is_renamed: Bool, is_edited: Bool, is_up_marked: Bool, is_down_marked: Bool }
+data Model { change: Text, up: Text, down: Text }
+data Round { files: [Variant?; 2], approves: Bool }
+
+fn title(section: Str, is_marked: Bool) -> Text {
+  if is_marked { "{section} loses data" } else { "{section}" }
+}
+
+fn replace_folder(files: [Variant?]) -> Map<Text, Model> {
+  var written = Map<Text, Model>()
+  for slot, file in files {
+    for name in ["{slot}", "0{slot}"] {
+      if read_file("migrations/{name}.sql") is not none { remove_file("migrations/{name}.sql") }
+    }
+
+    variant = file else continue
+    name = if variant.is_renamed { "0{slot}" } else { "{slot}" }
+    model = Model {
+      change: if variant.is_edited { "a{slot}e" } else { "a{slot}" },
+      up: title("up", variant.is_up_marked),
+      down: title("down", variant.is_down_marked),
+    }
+
+    write_script(name, model.change, model.up, model.down)
+    written["{name}.sql"] = model
+  }
+
+  written
+}
+
+test "whatever happens to the files, a mark guards its undo from then on, and causes no step" (
+  rounds: [Round; 5],
+) {
+  set_time_limit(120s)
+  with_tool(() => {
+    write_file("migrations/README", "")
+    var saved = Map<Text, Model>()
+    for round in rounds {
+      files = replace_folder(round.files)
+      for name, file in files {
+        for applied in saved.keys() {
+          is_covered = applied == name or saved[applied].change == file.change
+          if is_covered and file.down == "down loses data" { saved[applied].down = file.down }
+        }
+      }
+
+      is_unchanged = files.size == saved.size
+        and files.all((name, file) => saved.get(name)?.change == file.change)
+      var approved = ""
+      loop {
+        synced = run_command("sync db")
+        if is_unchanged { expect synced.stdout.starts_with("in step") }
+        for line in synced.stdout.lines() {
+          if line.strip_prefix("undo ") is some(name) {
+            expect saved.swap_remove(name)?.down == "down" or line == approved
+          } else if line.strip_prefix("apply ") is some(name) {
+            saved[name] = files[name]
+          }
+        }
+
+        if synced.exit_code == 0 or not round.approves { break }
+        approved = run_command(approval_in(synced.stdout)).stdout.trim().trim_prefix("approved: ")
+      }
+
+      for name, model in saved {
+        expect run_command("show {name}").stdout == script_text(model.change, model.up, model.down)
+      }
+    }
+  })
 }
 
 test "an approval doesn't cover an edit of the step" {

@@ -94,8 +94,8 @@ pub fn steps(applied: [Script], wanted: [Script]) -> List<Step> {
     }
   }
 
-  // A database that's in step is left alone.
-  claim if applied == wanted { result.is_empty() }
+  // A database that's in step is left alone, whatever has happened to the marks.
+  claim if differ_only_in_marks(applied, wanted) { result.is_empty() }
 
   plan = compare(applied, wanted)
   undoing = plan.undo.reversed().map(at => Step { direction: :undo, script: applied[at] })
@@ -136,6 +136,15 @@ pub spec fn is_in_step(applied: [Script], wanted: [Script]) -> Bool {
         if are_related(applied[i], applied[j]) { is_before(wanted, applied[i], applied[j]) }
       }
     }
+}
+
+spec fn differ_only_in_marks(applied: [Script], wanted: [Script]) -> Bool {
+  applied.size == wanted.size and every at, script in applied {
+    script.name == wanted[at].name
+      and script.tables == wanted[at].tables
+      and script.up.instructions == wanted[at].up.instructions
+      and script.down.instructions == wanted[at].down.instructions
+  }
 }
 
 spec fn is_before(scripts: [Script], first: Script, second: Script) -> Bool {
