@@ -12,9 +12,6 @@ SPEC.md is a short brief, so these were decided without the owner.
 - **Is a script finished if Linux can't tell whether it's open,** as on a network's disk or if it's
   another user's? If instep never saw the writing, it has to take it to be, once the folder is quiet.
   If it saw the writing and may have missed the closing, it waits.
-- **Should a change to the marks alone just update the saved script?** Today it's an edit, so adding
-  `loses data` leads to a pause before an undo. The new mark isn't saved until the script is redone,
-  so if the file vanishes first, the undo runs unasked.
 - **Should instep wait for git?** It only waits for `--settle`. A checkout that stalls for longer, as
   for a large download, has scripts undone meanwhile. It could also wait for .git/index.lock to go.
 - **Is `users.id` a column?** It's read as the table `id` in the schema `users`, so its script is left
@@ -29,17 +26,20 @@ SPEC.md is a short brief, so these were decided without the owner.
    happened to its file since.
 2. A script is never undone while a later one that depends on it is still applied.
 3. A step that's marked as losing data never runs until I've approved that very step, and one
-   approval is good for one run.
+   approval is good for one run. Once instep has planned from a folder that marks an applied
+   script's undo, that undo is such a step.
 4. If a step may have been cut short, it's marked uncertain, and nothing runs until I've said what
    the database has.
-5. When I'm told that the database is in step, it has exactly the folder's scripts, and those that
-   share a table went in in the folder's order.
+5. When I'm told that the database is in step, it has exactly the folder's scripts, apart from their
+   marks, and those that share a table went in in the folder's order.
 6. A script that I didn't touch is left alone, unless it shares a table with one that has to move.
+   Changing only marks never undoes or applies anything.
 7. Nothing runs while the folder is still changing, or while a script in it is malformed.
 
 ## Other rules
-- Any change to a script's sections, marks or tables is an edit, even to its spacing or line endings.
-  A change to the comments above `--! up` isn't. A renamed script has vanished, and is also new.
+- Any change to a script's instructions or tables is an edit, even to its spacing or line endings. A
+  change to its marks, or to the comments above `--! up`, isn't. A renamed script has vanished, and is
+  also new.
 - A script that arrives in the middle of the order has the later ones that depend on it redone.
 - Table names are compared without their case, quotes or schema. A name has only letters, digits,
   `_`, `$` and single hyphens inside it. Anything else after `--! tables`, such as `orders(id)` or
@@ -60,8 +60,13 @@ SPEC.md is a short brief, so these were decided without the owner.
   steps go on meanwhile. It's noticed before the database is said to be in step, unless it keeps the
   file's size and time. A folder that's replaced is noticed before the next step.
 - A change during a step lets the step finish, and the rest is planned again.
-- An undo pauses if its saved section is marked as losing data. It also does while the folder marks
-  the undo of a script with the same name, or with the same undo instructions.
+- An undo pauses if its saved section is marked as losing data. Before any step, `watch` and `sync`
+  add that mark if the folder marks the undo of a script with the same name, or with the same undo
+  instructions, whatever else was edited. The pause, its code and `show` are then as if the script had
+  been applied with it. `status` saves nothing, but shows that code.
+- There's no plan while a step is uncertain or a script is malformed, so no mark is saved then.
+- A script that has yet to be applied goes by its file. Changing its marks gives its pause another
+  code, and removing the one on `up` ends the pause.
 - The steps that come before a pause are run without asking.
 - An approval lapses unless its step is the very next thing that's done. A pause ends by itself if
   the folder no longer calls for its step.

@@ -117,6 +117,7 @@ fn run_pass(setup: Setup, snapshot: Snapshot, edit watcher: Watcher) -> Outcome?
     :unreadable(reason) => return :unreadable(reason)
   }
 
+  ledger.save_undo_marks(wanted)
   applied = ledger.scripts()
   planned = plan.steps(applied, wanted)
   for index, step in planned {
@@ -126,7 +127,7 @@ fn run_pass(setup: Setup, snapshot: Snapshot, edit watcher: Watcher) -> Outcome?
 
     // An approval was given for the database as it then was, so it lapses if another step comes
     // first.
-    if step.loses_data(wanted) and not (index == 0 and approved == step) {
+    if step.section().loses_data and not (index == 0 and approved == step) {
       approval.ask(ledger, step)
       return :paused(step)
     }

@@ -90,8 +90,9 @@ fn refuse_twins(folder: Path, entries: [Entry]) {
   var names = Set<Text>()
   for done, entry in entries {
     invariant every later in 0..done {
-      names.has(entries[later].record.script.name)
-        and every at in 0..later { entries[at].record.script != entries[later].record.script }
+      names.has(entries[later].record.script.name) and every at in 0..later {
+        entries[at].record.script.name != entries[later].record.script.name
+      }
     }
 
     name = entry.record.script.name
@@ -162,6 +163,31 @@ pub fn Ledger.uncertain(self) -> Uncertain? {
   }
 
   none
+}
+
+// Saves the folder's marks on the undoing of applied scripts, so that they outlast the files.
+pub fn Ledger.save_undo_marks(edit self, wanted: [Script]) {
+  // Nothing else changes, and each record that gains a mark is saved durably.
+  claim never uses files except [io.save]
+  claim if succeeds {
+    @entries.size == (old @entries).size and every at, was in old @entries {
+      @entries[at].number == was.number
+        and @entries[at].record.doubt == was.record.doubt
+        and plan.gains_marks(was.record.script, wanted, @entries[at].record.script)
+        and (@entries[at] == was or any io.save(path, contents, durable) returned _ {
+          durable
+            and path == record_file(@folder, was.number)
+            and json.means_as_saved(contents, @entries[at].record)
+        })
+    }
+  }
+
+  for at, script in plan.with_undo_marks(@scripts(), wanted) {
+    if script != @entries[at].record.script {
+      @entries[at].record.script = script
+      @save(at)
+    }
+  }
 }
 
 // Marks a step as uncertain before it runs, so that a crash needs no handling of its own.
@@ -286,5 +312,9 @@ fn Ledger.find_doubt(self) -> (Size, Doubt) {
 
 fn Ledger.set_doubt(edit self, at: Size, doubt: Doubt?) {
   @entries[at].record.doubt = doubt
+  @save(at)
+}
+
+fn Ledger.save(self, at: Size) {
   io.save(record_file(@folder, @entries[at].number), json.encode(@entries[at].record) + "\n")
 }

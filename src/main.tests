@@ -261,12 +261,12 @@ test "an undo's saved mark still counts, and an approval is good for one run" {
       write_script("1", "a1", down: "down loses data")
       if round > 0 { expect run_command(sync_until_paused()).exit_code == 0 }
       expect run_command("sync db").exit_code == 0
-      write_script("1", "a1")
+      write_script("1", "a2")
       expect run_command(sync_until_paused()).exit_code == 0
       expect run_command("sync db").exit_code == 0
     }
 
-    expect history() == "make a1, drop a1, make a1, drop a1, make a1, drop a1, make a1"
+    expect history() == "make a1, drop a1, make a2, drop a2, make a1, drop a1, make a2"
   })
 }
 
@@ -276,8 +276,8 @@ test "marking an applied script's undo as losing data doesn't run that undo unas
     write_script("2", "b1")
     expect run_command("sync db").exit_code == 0
 
-    // The script may be edited or renamed at the same time. Its mark holds up no other script.
-    (name, change) = each(("1", "a1"), ("1", "a2"), ("01", "a1"))
+    // The script is edited or renamed at the same time. Its mark holds up no other script.
+    (name, change) = each(("1", "a2"), ("01", "a1"))
     for gone in ["1", "2"] { remove_file("migrations/{gone}.sql") }
     write_script(name, change, down: "down loses data")
     status = run_command("status").stdout
@@ -367,6 +367,38 @@ test "a mark that came later has the pause, the code and the saved script of one
 
 fn with_mark(script: Str, section: Str) -> Text {
   script.replace("--! {section}\n", "--! {section} loses data\n")
+}
+
+test "a watcher saves a new mark, and status doesn't" {
+  with_tool(() => {
+    write_script("1", "a1")
+    expect run_command("sync db").exit_code == 0
+    write_script("1", "a1", down: "down loses data")
+    expect run_command("status").stdout == "applied: 1.sql\n"
+    expect run_command("show 1.sql").stdout == script_text("a1", "up", "down")
+
+    watching = start_command("watch db")
+    wait(5s)
+    remove_file("migrations/1.sql")
+    wait(20s)
+    expect watching.stdout().contains("paused: undo 1.sql") and history() == "make a1"
+  })
+}
+
+test "whatever fails, no step runs before a new mark is saved" {
+  set_time_limit(120s)
+  with_tool(() => {
+    write_script("1", "a1")
+    write_script("2", "b1")
+    expect run_command("sync db").exit_code == 0
+
+    write_script("1", "a1", down: "down loses data")
+    remove_file("migrations/2.sql")
+    _ = simulate(() => run_command("sync db"))
+    power_loss()
+    expect history() == "make a1, make b1"
+      or run_command("show 1.sql").stdout == script_text("a1", "up", "down loses data")
+  })
 }
 
 // One of the forms that a script's file takes. Renaming it keeps its place and its instructions.

@@ -2,7 +2,7 @@
 part proofs/plan
 
 import json { Json }
-import ./script { Script, Section, are_related }
+import ./script { Script, Section, are_alike, are_related }
 
 pub type Direction = apply | undo
 
@@ -18,18 +18,35 @@ pub fn Step.section(self) -> read Section {
   }
 }
 
-// Whether the step waits for approval. Marking an applied script is an edit, and so undoes it. That
-// mustn't lose the very data that the mark is for, so the folder's marks count besides the saved
-// one.
-pub fn Step.loses_data(self, wanted: [Script]) -> Bool {
-  if @section().loses_data { return true }
-  @direction is :undo and wanted.any(script => {
-    script.down.loses_data
-      and (script.name == @script.name or script.down.instructions == @script.down.instructions)
-  })
+pub fn Step.title(self) -> Text { "{@direction.name} {@script.name}" }
+
+// Gives the applied scripts the marks that the folder has for their undoing. The same instructions
+// count as well as the same name, since a script may be renamed as it's marked.
+pub fn with_undo_marks(take applied: List<Script>, wanted: [Script]) -> List<Script> {
+  claim result.size == applied.size
+    and every at, script in applied { gains_marks(script, wanted, result[at]) }
+
+  marked = wanted.filter(script => script.down.loses_data)
+  names = Set.of(marked.map(script => copy script.name))
+  undos = Set.of(marked.map(script => copy script.down.instructions))
+  for edit script in applied {
+    if names.has(script.name) or undos.has(script.down.instructions) {
+      script.down.loses_data = true
+    }
+  }
+
+  applied
 }
 
-pub fn Step.title(self) -> Text { "{@direction.name} {@script.name}" }
+// Whether `now` is the saved script, with the undo's mark if it had one or the folder has one.
+pub spec fn gains_marks(saved: Script, wanted: [Script], now: Script) -> Bool {
+  now == Script { ..saved, down: Section { ..saved.down, loses_data: now.down.loses_data } }
+    and now.down.loses_data
+      == (saved.down.loses_data or any script in wanted {
+        script.down.loses_data
+          and (script.name == saved.name or script.down.instructions == saved.down.instructions)
+      })
+}
 
 // `undo` has positions among the applied scripts, and `apply` among the wanted ones. Both rise.
 data Plan { undo: List<Size>, apply: List<Size> }
@@ -63,7 +80,8 @@ pub fn steps(applied: [Script], wanted: [Script]) -> List<Step> {
   // ledger twice, but if one were, a copy could stay while its twin was undone.)
   claim every script in wanted {
     has_step(result, :apply, script) or any at in 0..applied.size {
-      applied[at] == script and (has_twin(applied, at) or not has_step(result, :undo, script))
+      are_alike(applied[at], script)
+        and (has_twin(applied, at) or not has_step(result, :undo, applied[at]))
     }
   }
 
@@ -73,13 +91,13 @@ pub fn steps(applied: [Script], wanted: [Script]) -> List<Step> {
   }
 
   // Every script that was edited or has vanished is undone.
-  claim every script in applied { wanted.has(script) or has_step(result, :undo, script) }
+  claim every script in applied { has_alike(wanted, script) or has_step(result, :undo, script) }
 
   // The rest are spared, unless an earlier script on one of their tables is undone or has yet to
   // be applied.
   claim if are_distinct(applied) and are_distinct(wanted) {
     every at, script in applied {
-      if has_step(result, :undo, script) and wanted.has(script) {
+      if has_step(result, :undo, script) and has_alike(wanted, script) {
         lacks_forerunner(applied[..at], wanted, script) or any earlier in applied[..at] {
           are_related(earlier, script) and has_step(result, :undo, earlier)
         }
@@ -90,7 +108,9 @@ pub fn steps(applied: [Script], wanted: [Script]) -> List<Step> {
   // A script that's spared isn't applied again.
   claim if are_distinct(wanted) {
     every script in applied {
-      has_step(result, :undo, script) or not has_step(result, :apply, script)
+      has_step(result, :undo, script) or every step in result {
+        step.direction is :undo or not are_alike(step.script, script)
+      }
     }
   }
 
@@ -108,7 +128,7 @@ pub fn steps(applied: [Script], wanted: [Script]) -> List<Step> {
     prove every at, script in applied { has_step(undoing, :undo, script) == plan.undo.has(at) }
     prove every at, script in applied { kept.has(script) == not plan.undo.has(at) }
     prove every at, script in wanted { added.has(script) == plan.apply.has(at) }
-    prove every at, script in wanted { kept.has(script) == not plan.apply.has(at) }
+    prove every at, script in wanted { has_alike(kept, script) == not plan.apply.has(at) }
     halves_are_in_step(applied, wanted, kept, added)
   }
 
@@ -129,8 +149,8 @@ pub spec fn after_step(applied: [Script], step: Step) -> [Script] {
 
 pub spec fn is_in_step(applied: [Script], wanted: [Script]) -> Bool {
   are_distinct(applied)
-    and (every script in wanted { applied.has(script) })
-    and (every script in applied { wanted.has(script) })
+    and (every script in wanted { has_alike(applied, script) })
+    and (every script in applied { has_alike(wanted, script) })
     and every j in 0..applied.size {
       every i in 0..j {
         if are_related(applied[i], applied[j]) { is_before(wanted, applied[i], applied[j]) }
@@ -139,18 +159,17 @@ pub spec fn is_in_step(applied: [Script], wanted: [Script]) -> Bool {
 }
 
 spec fn differ_only_in_marks(applied: [Script], wanted: [Script]) -> Bool {
-  applied.size == wanted.size and every at, script in applied {
-    script.name == wanted[at].name
-      and script.tables == wanted[at].tables
-      and script.up.instructions == wanted[at].up.instructions
-      and script.down.instructions == wanted[at].down.instructions
-  }
+  applied.size == wanted.size and every at, script in applied { are_alike(script, wanted[at]) }
+}
+
+spec fn has_alike(scripts: [Script], script: Script) -> Bool {
+  any other in scripts { are_alike(other, script) }
 }
 
 spec fn is_before(scripts: [Script], first: Script, second: Script) -> Bool {
   every i in 0..scripts.size {
     every j in 0..scripts.size {
-      if scripts[i] == first and scripts[j] == second { i < j }
+      if are_alike(scripts[i], first) and are_alike(scripts[j], second) { i < j }
     }
   }
 }
@@ -165,15 +184,15 @@ spec fn has_twin(scripts: [Script], at: Int) -> Bool {
 
 pub spec fn are_distinct(scripts: [Script]) -> Bool {
   every j in 0..scripts.size {
-    every i in 0..j { scripts[i] != scripts[j] }
+    every i in 0..j { not are_alike(scripts[i], scripts[j]) }
   }
 }
 
 // Whether the folder has a related script before this one that wasn't applied before it.
 spec fn lacks_forerunner(applied_before: [Script], wanted: [Script], script: Script) -> Bool {
   any at in 0..wanted.size {
-    wanted[at] == script and any earlier in 0..at {
-      are_related(wanted[earlier], script) and not applied_before.has(wanted[earlier])
+    are_alike(wanted[at], script) and any earlier in 0..at {
+      are_related(wanted[earlier], script) and not has_alike(applied_before, wanted[earlier])
     }
   }
 }
@@ -186,21 +205,22 @@ spec fn rises_below(positions: [Size], end: Int) -> Bool {
 
 spec fn has_to_move(applied: [Script], wanted: [Script], undo: [Size], at: Int) -> Bool {
   0 <= at < applied.size
-    and (not wanted.has(applied[at])
+    and (not has_alike(wanted, applied[at])
       or lacks_forerunner(applied[..at], wanted, applied[at])
       or any earlier in undo { earlier < at and are_related(applied[earlier], applied[at]) })
 }
 
-// An applied script stays if it's still wanted as it is, nothing that it depends on is being
-// undone, and nothing that it would depend on has yet to be applied.
+// An applied script stays if it's still wanted, whatever its marks, nothing that it depends on is
+// being undone, and nothing that it would depend on has yet to be applied.
 fn compare(applied: [Script], wanted: [Script]) -> Plan {
   claim rises_below(result.undo, applied.size) and rises_below(result.apply, wanted.size)
 
   // The scripts that stay are the wanted ones that aren't to be applied.
-  claim every at in 0..applied.size { result.undo.has(at) or wanted.has(applied[at]) }
+  claim every at in 0..applied.size { result.undo.has(at) or has_alike(wanted, applied[at]) }
   claim every at in 0..wanted.size {
-    result.apply.has(at)
-      or any kept in 0..applied.size { applied[kept] == wanted[at] and not result.undo.has(kept) }
+    result.apply.has(at) or any kept in 0..applied.size {
+      are_alike(applied[kept], wanted[at]) and not result.undo.has(kept)
+    }
   }
 
   // No script stays when one that it depends on is undone, or has yet to be applied.
@@ -230,23 +250,26 @@ fn compare(applied: [Script], wanted: [Script]) -> Plan {
 
   claim if are_distinct(wanted) {
     every at in 0..applied.size {
-      result.undo.has(at) or every added in result.apply { wanted[added] != applied[at] }
+      result.undo.has(at)
+        or every added in result.apply { not are_alike(wanted[added], applied[at]) }
     }
   }
 
-  claim if applied == wanted { result.undo.is_empty() and result.apply.is_empty() }
+  claim if differ_only_in_marks(applied, wanted) {
+    result.undo.is_empty() and result.apply.is_empty()
+  }
 
   var undo = List<Size>(), apply = List<Size>.filled_by(wanted.size, at => at)
   for position, script in applied {
     invariant rises_below(undo, position) and rises_below(apply, wanted.size)
     invariant every at in 0..wanted.size {
       apply.has(at)
-        or any kept in 0..position { applied[kept] == wanted[at] and not undo.has(kept) }
+        or any kept in 0..position { are_alike(applied[kept], wanted[at]) and not undo.has(kept) }
     }
 
     invariant if are_distinct(wanted) {
       every at in 0..position {
-        undo.has(at) or every added in apply { wanted[added] != applied[at] }
+        undo.has(at) or every added in apply { not are_alike(wanted[added], applied[at]) }
       }
     }
 
@@ -254,13 +277,13 @@ fn compare(applied: [Script], wanted: [Script]) -> Plan {
       every at in undo { has_to_move(applied, wanted, undo, at) }
     }
 
-    invariant if applied == wanted {
+    invariant if differ_only_in_marks(applied, wanted) {
       undo.is_empty()
         and apply.size == wanted.size - position
         and every i in 0..apply.size { apply[i] == position + i }
     }
 
-    if apply.find_where(at => wanted[at] == script) is some(found)
+    if apply.find_where(at => are_alike(wanted[at], script)) is some(found)
         and not undo.any(at => are_related(applied[at], script))
         and not apply[..found].any(at => are_related(wanted[at], script)) {
       _ = apply.remove(found)

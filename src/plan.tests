@@ -49,6 +49,16 @@ test "an edit to the undo instructions alone is undone with the old ones" {
     == ["down 1:a", "up 1:a"]
 }
 
+test "a change to the marks alone moves nothing, and a script that's redone takes its file's" {
+  var marked = scripts("1:a 2:a")
+  (marked[1].up.loses_data, marked[1].down.loses_data) =
+    each((true, false), (false, true), (true, true))
+  expect steps(scripts("1:a 2:a"), marked).is_empty()
+  expect steps(marked, scripts("1:a 2:a")).is_empty()
+  expect steps(marked, scripts("2:a")).map(step => copy step.script)
+    == marked.reversed() + scripts("2:a")
+}
+
 // The model is a database in which each table lists the scripts that have changed it, in order.
 type Database = Map<Text, List<Script>>
 

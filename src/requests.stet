@@ -30,8 +30,12 @@ pub fn status(scripts: Path, state: Path) {
   // There's no plan until it's known what the database has.
   if uncertain is some(found) { return output.describe(:uncertain(found), state) }
   wanted = folder.read_scripts(scripts)
-  for step in plan.steps(applied, wanted) {
-    mark = if step.loses_data(wanted) { " (loses data, code {approval.code_of(step)})" } else { "" }
+  for step in plan.steps(plan.with_undo_marks(applied, wanted), wanted) {
+    mark = if step.section().loses_data {
+      " (loses data, code {approval.code_of(step)})"
+    } else {
+      ""
+    }
 
     say("planned: {step.title()}{mark}")
   }

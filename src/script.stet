@@ -26,6 +26,22 @@ pub fn are_related(a: Script, b: Script) -> Bool {
   a.tables.is_empty() or b.tables.is_empty() or a.tables.any(name => b.tables.has(name))
 }
 
+// Marks only say when to ask the user, so scripts that differ in nothing else do the same thing.
+pub fn are_alike(a: Script, b: Script) -> Bool {
+  // Any other difference is an edit.
+  claim result
+    == (b == Script {
+      ..a,
+      up: Section { ..a.up, loses_data: b.up.loses_data },
+      down: Section { ..a.down, loses_data: b.down.loses_data },
+    })
+
+  a.name == b.name
+    and a.tables == b.tables
+    and a.up.instructions == b.up.instructions
+    and a.down.instructions == b.down.instructions
+}
+
 // Earlier versions accepted any word as a table, and a ledger may still hold such a script. Nobody
 // knows which table it meant, so it's taken to share them all.
 pub fn Script.without_unclear_tables(self) -> Script {

@@ -29,9 +29,9 @@ proof fn replay_of_applying(applied: [Script], undoing: [Step], applying: [Step]
 
 proof fn halves_are_in_step(applied: [Script], wanted: [Script], kept: [Script], added: [Script]) {
   require are_distinct(applied), are_distinct(wanted), are_distinct(kept)
-  require every script in kept { applied.has(script) and wanted.has(script) }
+  require every script in kept { applied.has(script) and has_alike(wanted, script) }
   require every script in added { wanted.has(script) }
-  require every script in wanted { kept.has(script) != added.has(script) }
+  require every script in wanted { has_alike(kept, script) != added.has(script) }
   require every j in 0..kept.size {
     every i in 0..j { is_before(applied, kept[i], kept[j]) }
   }
