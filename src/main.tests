@@ -79,6 +79,42 @@ test "scripts are listed in order, and other files are left out" {
   })
 }
 
+test "a version comes before those that extend it" {
+  with_tool(() => {
+    names = [
+      "1", "1.1", "1.1_b", "2_a", "V1_1__z", "V1__a", "V1.0__a", "V1.2__a", "V1.02__b", "V1.2.1__a",
+      "V1.10__a", "V2__a",
+    ]
+
+    for name in names {
+      write_file("migrations/{name}.sql", "--! up\n-- nothing\n--! down\n-- nothing\n")
+    }
+
+    expect run_command("status")
+      == CommandResult { stdout: names.map(name => "planned: apply {name}.sql\n").join("") }
+  })
+}
+
+test "scripts that went in with a later version first are redone, with the usual pauses" {
+  with_tool(() => {
+    write_script("V1.1__b", "a2", down: "down loses data")
+    expect run_command("sync db").exit_code == 0
+
+    // The record of an earlier instep, which applied V1 afterward.
+    expect Database.execute("make a1") == 0
+    write_script("V1__a", "a1")
+    first = read_file(".instep/records/000001.json") else panic("it was applied")
+    write_file(
+      ".instep/records/000002.json",
+      first.replace("V1.1__b", "V1__a").replace("a2", "a1").replace("true", "false"),
+    )
+
+    expect run_command(sync_until_paused()).stdout == "approved: undo V1.1__b.sql\n"
+    expect run_command("sync db").exit_code == 0
+    expect history() == "make a2, make a1, drop a1, drop a2, make a1, make a2"
+  })
+}
+
 test "a missing folder or a malformed script is an error" {
   with_tool(() => {
     expect run_command("status")
