@@ -16,8 +16,6 @@ SPEC.md is a short brief, so these were decided without the owner.
   for a large download, has scripts undone meanwhile. It could also wait for .git/index.lock to go.
 - **Is `users.id` a column?** It's read as the table `id` in the schema `users`, so its script is left
   in place when `users` is undone. Counting both parts would tie all of `public`'s tables together.
-- **Does V1.1__b.sql come after V1__a.sql,** as in Flyway? Today it comes first, since `.` sorts before
-  `_`. Changing that would redo scripts in any folder that has such names.
 - **Should the state folder be private?** Its files get the usual permissions, so others can read the
   saved copy of a script that they couldn't read.
 
@@ -40,7 +38,8 @@ SPEC.md is a short brief, so these were decided without the owner.
 - Any change to a script's instructions or tables is an edit, even to its spacing or line endings. A
   change to its marks, or to the comments above `--! up`, isn't. A renamed script has vanished, and is
   also new.
-- A script that arrives in the middle of the order has the later ones that depend on it redone.
+- A script that arrives in the middle of the order has the later ones that depend on it redone. Scripts
+  that an earlier instep applied in another order are also redone where today's requires it.
 - Table names are compared without their case, quotes or schema. A name has only letters, digits,
   `_`, `$` and single hyphens inside it. Anything else after `--! tables`, such as `orders(id)` or
   `public.*`, makes the script malformed. If an earlier version applied such a script, its saved

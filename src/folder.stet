@@ -66,6 +66,10 @@ fn order_key(name: Str) -> List<u8> {
       digits = run[run.skip(0, "0")..]
       key.extend(digits.size.zero_pad(3))
       key.extend(digits)
+    } else if run == ".".bytes {
+      // A script's name doesn't begin or end with a dot, so this one joins two numbers. No text has
+      // a byte as high as 0xff, so V1.1__a comes after V1, whatever follows that.
+      key.push(0xff)
     } else {
       key.extend(run)
     }
