@@ -1,11 +1,13 @@
 // These tests run the real main on a simulated machine. Its command, `db`, talks to a database that
 // checks the rules at every call, and that outlasts the machine's crashes.
+import file_details
 import io
+import system
 import tasks
 import unix
 import server/scenarios {
-  CommandResult, kill, power_loss, read_file, remove_file, run_command, start_command, wait,
-  write_file,
+  CommandResult, kill, main_host, power_loss, read_file, remove_file, run_command, start_command,
+  wait, write_file,
 }
 
 port Database {
@@ -171,6 +173,72 @@ test "whatever was there and whatever fails, git is told to ignore the records" 
     expect read_file("{state}/records/000001.json") is not none
     expect ["{state}", "{state}/records"].any(above => read_file("{above}/.gitignore") == "*\n")
     expect read_file("migrations/.gitignore") is none
+  })
+}
+
+// Every file outside the folder of scripts that has any of their instructions, whatever its name.
+fn copies() -> List<Text> {
+  main_host().edit_disk(disk => {
+    disk.files.keys().filter(path => {
+      not path.starts_with("migrations/")
+        and ["make ", "drop "].any(word => disk.files[path].contains(word))
+    })
+  })
+}
+
+fn mode_of(path: Str) -> Int? {
+  main_host().run_function(() => {
+    (file_details.metadata(system.any_path(path), false) catch _ { none })?.mode
+  })
+}
+
+fn set_mode(path: Str, mode: u16) {
+  main_host().run_function(() => {
+    file_details.chmod(system.any_path(path), mode) catch e { panic("{e}") }
+  })
+}
+
+test "whatever fails, no copy of a script is left for others to read" {
+  set_time_limit(120s)
+  with_tool(() => {
+    main_host().edit_disk(disk => { disk.default_umask = 0 })
+    write_script("1", "a1", down: "down loses data")
+    expect run_command("sync db").exit_code == 0
+    write_script("1", "a2", up: "up loses data")
+    expect run_command(sync_until_paused()).exit_code == 0
+    write_script("2", "b1")
+    _ = simulate(() => run_command("sync db"))
+    resolve_truthfully()
+    expect not copies().is_empty() and copies().all(path => mode_of(path) == 0o600)
+  })
+}
+
+test "whatever copies an earlier instep left become private, even if there's nothing to run" {
+  set_time_limit(120s)
+  with_tool(() => {
+    write_file(".instep/notes", "mine")
+    write_script("1", "a1")
+    write_script("2", "a2", up: "up loses data")
+
+    // A crash leaves a save's temporary file behind.
+    _ = simulate(() => run_command("sync db"))
+    for path in copies() { set_mode(path, 0o644) }
+    _ = start_command("--scripts missing {each("sync", "watch")} db")
+    wait(5s)
+    expect copies().all(path => mode_of(path) == 0o600)
+    expect mode_of(".instep") == 0o755 and mode_of(".instep/notes") == 0o644
+  })
+}
+
+test "a step's input is private even if the last one was made readable meanwhile" {
+  with_tool(() => {
+    write_script("1", "a1")
+    _ = start_command("watch db")
+    wait(5s)
+    set_mode(".instep/instructions", 0o644)
+    write_script("2", "a2")
+    wait(5s)
+    expect history() == "make a1, make a2" and copies().all(path => mode_of(path) == 0o600)
   })
 }
 
