@@ -16,8 +16,6 @@ SPEC.md is a short brief, so these were decided without the owner.
   for a large download, has scripts undone meanwhile. It could also wait for .git/index.lock to go.
 - **Is `users.id` a column?** It's read as the table `id` in the schema `users`, so its script is left
   in place when `users` is undone. Counting both parts would tie all of `public`'s tables together.
-- **Should the state folder be private?** Its files get the usual permissions, so others can read the
-  saved copy of a script that they couldn't read.
 
 ## Rules that always hold
 1. My script is undone with the instructions that were saved when it was applied, whatever has
@@ -33,6 +31,7 @@ SPEC.md is a short brief, so these were decided without the owner.
 6. A script that I didn't touch is left alone, unless it shares a table with one that has to move.
    Changing only marks never undoes or applies anything.
 7. Nothing runs while the folder is still changing, or while a script in it is malformed.
+8. Other users can't read my scripts through the state folder.
 
 ## Other rules
 - Any change to a script's instructions or tables is an edit, even to its spacing or line endings. A
@@ -77,6 +76,11 @@ SPEC.md is a short brief, so these were decided without the owner.
   commands wait for 5 seconds and then give up.
 - A watcher carries on after a problem with the scripts or a step, but exits if its state folder is
   removed, is damaged or can't be written. If it's removed during a step, the step isn't recorded.
+- Every file and folder that instep makes is private to the user, including a new state folder and any
+  missing ones above it. So other users can't run `status` or `show` on it.
+- As they start, `watch` and `sync` make the records, the pause, the command's input and any temporary
+  file of theirs private. If one can't be, as when it's another user's, that's an error and nothing runs.
+- The command's input is the file `instructions` in the state folder, so that name isn't the user's.
 - A state folder that has two records of one script's name is damaged.
 - The records and the pause are in a subfolder with a .gitignore, so that git doesn't switch them along
   with the scripts. The state folder itself only gets one if instep makes it.

@@ -8,6 +8,8 @@ import sha256
 import ./ledger { Damaged, Ledger, records_folder }
 import ./plan { Step }
 
+pub const pause_name = ".pause.json"
+
 data Pause { step: Step, is_approved: Bool }
 Pause is Json { is_saved = true }
 
@@ -42,7 +44,7 @@ pub fn collect(ledger: Ledger) -> Step? {
 }
 
 // It's among the records, which git ignores, so that a checkout can't bring an approval back.
-fn pause_file(ledger: Ledger) -> Path { "{records_folder(ledger.folder)}/.pause.json" }
+fn pause_file(ledger: Ledger) -> Path { "{records_folder(ledger.folder)}/{pause_name}" }
 
 fn save_pause(ledger: Ledger, pause: Pause) { io.save(pause_file(ledger), json.encode(pause)) }
 

@@ -24,7 +24,9 @@ pub type Ending =
 const leftover_grace = 2s
 
 // The name doesn't end in .sql, since the state may be kept among the scripts.
-fn input_file(ledger: Ledger) -> Path { "{ledger.folder}/instructions" }
+pub const input_name = "instructions"
+
+fn input_file(ledger: Ledger) -> Path { "{ledger.folder}/{input_name}" }
 
 pub fn run(command: UserCommand, ledger: Ledger, step: Step) -> Ending {
   // The command is started at most once, and its input is the step's own section.
@@ -55,9 +57,7 @@ pub fn run(command: UserCommand, ledger: Ledger, step: Step) -> Ending {
   }
 
   // The input is a file and not a pipe, which a crash could cut off in the middle of a statement.
-  io.save(input_file(ledger), step.section().instructions, durable: false) catch e {
-    return :not_started(e.unquoted())
-  }
+  save_input(ledger, step) catch e { return :not_started(e.unquoted()) }
 
   lock = match Exec.from_file(ledger.lock.file, 0) {
     :ok(lent) => lent
@@ -80,6 +80,12 @@ pub fn run(command: UserCommand, ledger: Ledger, step: Step) -> Ending {
 
   program = exec.any_program(command.program.setting(), command.arguments)
   ending_of(exec.run(program, options) catch e { e.result }, command.program.text())
+}
+
+// The old file goes first, or the new one would get its mode, which git may have reset.
+fn save_input(ledger: Ledger, step: Step) {
+  io.remove(input_file(ledger), durable: false)
+  io.save(input_file(ledger), step.section().instructions, durable: false)
 }
 
 fn ending_of(run: exec.RunResult, program: Str) -> Ending {

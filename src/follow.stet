@@ -5,6 +5,7 @@ import ./command { Ending, RollbackCode, UserCommand }
 import ./ledger { Ledger, Uncertain }
 import ./output { say }
 import ./plan { Direction, Step }
+import ./privacy
 import ./watcher { Snapshot, Watcher }
 
 pub data Setup { scripts: Path, state: Path, quiet_time: Duration, command: UserCommand }
@@ -35,6 +36,7 @@ pub fn watch(setup: Setup, report: fn(Outcome)) {
 
 fn start(setup: Setup) -> Watcher {
   ledger.create_if_missing(setup.state)
+  privacy.protect_copies(setup.state)
   Watcher(setup.scripts, setup.state, setup.quiet_time)
 }
 

@@ -106,6 +106,12 @@ pub fn records_folder(folder: Path) -> Path { "{folder}/records" }
 
 fn file_name(number: Int) -> Text { "{number.zero_pad(6)}.json" }
 
+// Returns none if that isn't the name of a record's file.
+pub fn record_number(name: Str) -> Int? {
+  number = try u32.of(try name.trim_suffix(".json").to_int())
+  if file_name(number) == name { number } else { none }
+}
+
 fn record_file(folder: Path, number: Int) -> Path { "{folder}/records/{file_name(number)}" }
 
 fn read_entry(folder: Path, name: Str) -> Entry {
@@ -121,8 +127,7 @@ fn read_entry(folder: Path, name: Str) -> Entry {
   }
 
   path: Path = "{folder}/records/{name}"
-  if u32.of(name.trim_suffix(".json").to_int() else -1) is some(number)
-      and file_name(number) == name {
+  if record_number(name) is some(number) {
     record = json.decode_saved<Record>(io.read(path)) catch json.Error(e) {
       fail Damaged { file: path.display(), reason: "{e}" }
     }

@@ -2,6 +2,7 @@
 import cli
 import io
 import sockets
+import system
 import ./approval
 import ./command { RollbackCode, UserCommand }
 import ./follow { Outcome, Setup }
@@ -142,6 +143,9 @@ fn run_and_report(options: Options) -> u8 {
 }
 
 fn main() -> u8 {
+  // A script may hold a password. This doesn't change the umask, which the command inherits.
+  system.private_file_modes()
+
   options = cli.read<Options>("instep") catch e { return cli.report(e) }
   (code, received) =
     sockets.until_signal([:int, :term, :hup], forever, () => run_and_report(options))

@@ -202,6 +202,7 @@ test "whatever fails, no copy of a script is left for others to read" {
   set_time_limit(120s)
   with_tool(() => {
     main_host().edit_disk(disk => { disk.default_umask = 0 })
+    write_script("0", "c1")  // This one stays, so there's always a copy to find.
     write_script("1", "a1", down: "down loses data")
     expect run_command("sync db").exit_code == 0
     write_script("1", "a2", up: "up loses data")

@@ -1,0 +1,32 @@
+// Keeps other users from reading the copies of scripts in the state folder. New files are private
+// from the start (see main), but a save keeps the mode of the file that it replaces.
+import file_details
+import file_trees { is_unfinished }
+import io
+import ./approval { pause_name }
+import ./command { input_name }
+import ./ledger { record_number, records_folder }
+
+// Covers what an earlier version left readable, including the temporary file of a save that a crash
+// cut short. Any other file may be the user's own.
+pub fn protect_copies(state: Path) {
+  make_private(state, name => {
+    name == input_name or (name.starts_with(".{input_name}.") and is_unfinished(name))
+  })
+
+  make_private(records_folder(state), name => {
+    record_number(name) is not none or name == pause_name or is_unfinished(name)
+  })
+}
+
+fn make_private(path: Path, is_copy: fn(Str) -> Bool) {
+  folder = io.Folder.open_to_edit(path)
+  for name in folder.list_names() {
+    if not is_copy(name) { continue }
+
+    // Another instep may remove the file at any moment.
+    found = file_details.metadata_in(folder, name) else continue
+    if found.kind is not :file or (found.mode & 0o077) == 0 { continue }
+    file_details.set_metadata(folder, name, mode: 0o600) catch io.Error { reason: :missing, .. } {}
+  }
+}
