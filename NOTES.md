@@ -1,21 +1,10 @@
 # Notes
 
 ## Open questions
-SPEC.md is a short brief, so these were decided without the owner.
-
-- **Is a step that fails as uncertain as one that crashes?** It's taken to be, since many databases
-  keep the first half of a failed script. The user can name exit codes that mean "rolled back".
-- **What if the saved undo instructions are wrong?** They're still the only ones that are run. The
-  user undoes the script by hand, and says so.
-- **Has every script vanished if the folder has?** No: a missing folder changes nothing. But an
-  empty one undoes everything, with the usual pauses.
-- **Is a script finished if Linux can't tell whether it's open,** as on a network's disk or if it's
-  another user's? If instep never saw the writing, it has to take it to be, once the folder is quiet.
-  If it saw the writing and may have missed the closing, it waits.
-- **Should instep wait for git?** It only waits for `--settle`. A checkout that stalls for longer, as
-  for a large download, has scripts undone meanwhile. It could also wait for .git/index.lock to go.
-- **Is `users.id` a column?** It's read as the table `id` in the schema `users`, so its script is left
-  in place when `users` is undone. Counting both parts would tie all of `public`'s tables together.
+- **Should a new mark be saved when there's no plan?** It isn't while a step is uncertain or a script is
+  malformed. If the marked file vanishes before that's mended, the undo runs unasked.
+- **Should a `pause.json` at the top of the state folder be made private?** An instep from before the
+  pause moved in among the records may have left one. It's left alone, since it could be the user's.
 
 ## Rules that always hold
 1. My script is undone with the instructions that were saved when it was applied, whatever has
@@ -43,16 +32,19 @@ SPEC.md is a short brief, so these were decided without the owner.
   `_`, `$` and single hyphens inside it. Anything else after `--! tables`, such as `orders(id)` or
   `public.*`, makes the script malformed. If an earlier version applied such a script, its saved
   original counts as declaring no tables.
+- `users.id` is the table `id` in the schema `users`, and not a column.
+- A missing folder changes nothing. An empty one undoes everything, with the usual pauses.
+- instep doesn't wait for git, but only for `--settle`.
 - Hidden files and what's in subfolders are ignored, so a script that's moved into one has vanished.
 - A script is malformed if it isn't a regular UTF-8 file (a link isn't, nor is a folder named x.sql),
   has an unknown `--!` line or a merge conflict's `<<<<<<<` line, has anything but comments above
   `--! up`, or has a missing or blank section. A section with nothing to do needs a comment.
 - The folder isn't read while any program has a script open for writing. Linux can tell that for the
   user's own files on a local disk.
-- Where it can't, a script is open from a write that inotify reports until it's closed or `touch`ed,
-  even through a rename in the folder. That leaves out writes from before the folder was watched or
-  from another machine, and a file that's moved in from another folder, hard-linked or swapped while
-  it's open. After lost events or a `touch -c -m`, a closed script may need a `touch`.
+- Where it can't, events decide: a script is open from a write that inotify reports until it's closed
+  or `touch`ed, even through a rename in the folder. That leaves out writes from before the folder was
+  watched or from another machine, and a file that's moved in from another folder, hard-linked or
+  swapped while it's open. After lost events or a `touch -c -m`, a closed script may need a `touch`.
 - If inotify loses events, that counts as a change.
 - A change that inotify doesn't report, as from another machine, may take a second to be noticed, and
   steps go on meanwhile. It's noticed before the database is said to be in step, unless it keeps the
@@ -62,13 +54,15 @@ SPEC.md is a short brief, so these were decided without the owner.
   add that mark if the folder marks the undo of a script with the same name, or with the same undo
   instructions, whatever else was edited. The pause, its code and `show` are then as if the script had
   been applied with it. `status` saves nothing, but shows that code.
-- There's no plan while a step is uncertain or a script is malformed, so no mark is saved then.
 - A script that has yet to be applied goes by its file. Changing its marks gives its pause another
   code, and removing the one on `up` ends the pause.
 - The steps that come before a pause are run without asking.
 - An approval lapses unless its step is the very next thing that's done. A pause ends by itself if
   the folder no longer calls for its step.
-- A failed undo is uncertain even with a `--rolled-back` code. Those codes go from 1 to 127.
+- A step that fails is uncertain, like one that crashes, unless it's an apply that exits with a
+  `--rolled-back` code. A failed undo is uncertain even then. Those codes go from 1 to 127.
+- Only the saved undo instructions are ever run, even if they're wrong. The user then undoes the
+  script by hand, and says so with `resolve`.
 - A command that can't be started changes nothing, and leaves nothing uncertain.
 - A process that the command leaves running is killed after 2 seconds, and the step is uncertain,
   whatever the exit code.

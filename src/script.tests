@@ -32,6 +32,7 @@ test "a file from Windows is read" {
 test "a table is the same however it's spelled" {
   expect tables_in(each("users", "USERS;", `public."Users"`, "[dbo].[users]", "users,Users"))
     == ["users"]
+  expect tables_in("users.id") == ["id"]
   expect tables_in("Straßen, BÜCHER") == tables_in("bücher straßen")
 }
 
