@@ -1,18 +1,15 @@
 # Notes
 
 ## Open questions
-- **Should a new mark be saved when there's no plan?** It isn't while a step is uncertain or a script is
-  malformed. If the marked file vanishes before that's mended, the undo runs unasked.
-- **Should a `pause.json` at the top of the state folder be made private?** An instep from before the
-  pause moved in among the records may have left one. It's left alone, since it could be the user's.
+None.
 
 ## Rules that always hold
 1. My script is undone with the instructions that were saved when it was applied, whatever has
    happened to its file since.
 2. A script is never undone while a later one that depends on it is still applied.
-3. A step that's marked as losing data never runs until I've approved that very step, and one
-   approval is good for one run. Once instep has planned from a folder that marks an applied
-   script's undo, that undo is such a step.
+3. A step that's marked as losing data never runs until I've approved that very step, alone or
+   in its plan, and one approval is good for one run. Once instep has planned from a folder that
+   marks an applied script's undo, that undo is such a step.
 4. If a step may have been cut short, it's marked uncertain, and nothing runs until I've said what
    the database has.
 5. When I'm told that the database is in step, it has exactly the folder's scripts, apart from their
@@ -21,6 +18,9 @@
    Changing only marks never undoes or applies anything.
 7. Nothing runs while the folder is still changing, or while a script in it is malformed.
 8. Other users can't read my scripts through the state folder.
+9. With `--ask-first`, no step of a plan that loses data runs until I've approved that very plan.
+10. A plan's approval allows only the steps that I was shown, in that order, once each.
+11. `plan` never changes anything.
 
 ## Other rules
 - Any change to a script's instructions or tables is an edit, even to its spacing or line endings. A
@@ -53,12 +53,25 @@
 - An undo pauses if its saved section is marked as losing data. Before any step, `watch` and `sync`
   add that mark if the folder marks the undo of a script with the same name, or with the same undo
   instructions, whatever else was edited. The pause, its code and `show` are then as if the script had
-  been applied with it. `status` saves nothing, but shows that code.
+  been applied with it. `status` and `plan` save nothing, but show that mark.
+- No mark is saved while there's no plan, as when a step is uncertain or a script is malformed.
 - A script that has yet to be applied goes by its file. Changing its marks gives its pause another
   code, and removing the one on `up` ends the pause.
-- The steps that come before a pause are run without asking.
-- An approval lapses unless its step is the very next thing that's done. A pause ends by itself if
-  the folder no longer calls for its step.
+- Without `--ask-first`, the steps that come before a pause are run without asking, even if a plan
+  was paused and hasn't been approved.
+- A step's approval lapses unless that step is the very next thing that's done, and always lapses
+  under `--ask-first`. A pause ends by itself when `watch` or `sync` finds that the folder no longer
+  calls for its step or its plan.
+- A plan's code is the first eight hex digits of the SHA-256 of all its steps' codes, in order. While
+  it's paused, no other code is accepted, even that of its only step.
+- A plan's approval lapses for good if the watcher or the next `sync` plans anything else, or can't
+  plan because the folder is unreadable, a step is uncertain or a record is damaged. A change to
+  marks alone makes it another plan, if it changes a step's code. A `sync` that ends before it has
+  read the records, as when it's stopped while the folder settles, leaves the approval waiting.
+- A plan's approval is spent before its first step. After a failure, a stop, a crash or any change to
+  the folder, what remains needs a new one if it loses data.
+- `depends on X` only names a script that shares a table with the one that's undone, and not one that
+  it depends on through another.
 - A step that fails is uncertain, like one that crashes, unless it's an apply that exits with a
   `--rolled-back` code. A failed undo is uncertain even then. Those codes go from 1 to 127.
 - Only the saved undo instructions are ever run, even if they're wrong. The user then undoes the
@@ -74,6 +87,8 @@
   missing ones above it. So other users can't run `status` or `show` on it.
 - As they start, `watch` and `sync` make the records, the pause, the command's input and any temporary
   file of theirs private. If one can't be, as when it's another user's, that's an error and nothing runs.
+- A `pause.json` that an old instep left at the top of the state folder is left alone, since it could
+  be the user's.
 - The command's input is the file `instructions` in the state folder, so that name isn't the user's.
 - A state folder that has two records of one script's name is damaged.
 - The records and the pause are in a subfolder with a .gitignore, so that git doesn't switch them along
