@@ -48,8 +48,22 @@ pub spec fn gains_marks(saved: Script, wanted: [Script], now: Script) -> Bool {
       })
 }
 
+// Why a step is needed.
+pub type Reason = vanished | edited | depends_on(Text) | must_follow(Text) | new | again
+
+pub fn Reason.phrase(self) -> Text {
+  match self {
+    :vanished => "vanished"
+    :edited => "edited"
+    :depends_on(name) => "depends on {name}"
+    :must_follow(name) => "must follow {name}"
+    :new => "new"
+    :again => "again"
+  }
+}
+
 // `undo` has positions among the applied scripts, and `apply` among the wanted ones. Both rise.
-data Plan { undo: List<Size>, apply: List<Size> }
+data Plan { undo: List<Size>, undo_reasons: List<Reason>, apply: List<Size> }
 
 // `applied` is in the order that its scripts were applied, and `wanted` in the folder's order.
 pub fn steps(applied: [Script], wanted: [Script]) -> List<Step> {
@@ -133,6 +147,17 @@ pub fn steps(applied: [Script], wanted: [Script]) -> List<Step> {
   }
 
   undoing + applying
+}
+
+// Returns the reason for each of `steps`, in the same order.
+pub fn reasons(applied: [Script], wanted: [Script]) -> List<Reason> {
+  plan = compare(applied, wanted)
+  plan.undo_reasons.reversed() + plan.apply.map(at => reason_to_apply(applied, wanted[at]))
+}
+
+fn reason_to_apply(applied: [Script], script: Script) -> Reason {
+  saved = applied.first_where(other => other.name == script.name) else return :new
+  if are_alike(saved, script) { :again } else { :edited }
 }
 
 // The scripts that a database has after some steps, in the order that they went in.
@@ -260,6 +285,7 @@ fn compare(applied: [Script], wanted: [Script]) -> Plan {
   }
 
   var undo = List<Size>(), apply = List<Size>.filled_by(wanted.size, at => at)
+  var undo_reasons = List<Reason>()
   for position, script in applied {
     invariant rises_below(undo, position) and rises_below(apply, wanted.size)
     invariant every at in 0..wanted.size {
@@ -283,14 +309,21 @@ fn compare(applied: [Script], wanted: [Script]) -> Plan {
         and every i in 0..apply.size { apply[i] == position + i }
     }
 
-    if apply.find_where(at => are_alike(wanted[at], script)) is some(found)
-        and not undo.any(at => are_related(applied[at], script))
-        and not apply[..found].any(at => are_related(wanted[at], script)) {
-      _ = apply.remove(found)
-    } else {
-      undo.push(position)
+    reason: Reason = match apply.find_where(at => are_alike(wanted[at], script)) {
+      none => if wanted.any(other => other.name == script.name) { :edited } else { :vanished }
+      some(found) => if undo.first_where(at => are_related(applied[at], script)) is some(at) {
+        :depends_on(applied[at].name)
+      } else if apply[..found].first_where(at => are_related(wanted[at], script)) is some(at) {
+        :must_follow(wanted[at].name)
+      } else {
+        _ = apply.remove(found)
+        continue
+      }
     }
+
+    undo.push(position)
+    undo_reasons.push(reason)
   }
 
-  Plan { undo, apply }
+  Plan { undo, undo_reasons, apply }
 }

@@ -59,6 +59,33 @@ test "a change to the marks alone moves nothing, and a script that's redone take
     == marked.reversed() + scripts("2:a")
 }
 
+fn explained(applied: Str, wanted: Str) -> Text {
+  why = reasons(scripts(applied), scripts(wanted))
+  var lines = List<Text>()
+  for at, step in steps(scripts(applied), scripts(wanted)) {
+    lines.push("{step.title()} {why[at].phrase()}")
+  }
+
+  lines.join(", ")
+}
+
+test "an undo has the first reason that fits" {
+  expect explained("1:a 2:a 3:a", "0:a 2:a:new 3:a")
+    == "undo 3 depends on 1, undo 2 edited, undo 1 vanished, apply 0 new, apply 2 edited, apply 3 again"
+}
+
+test "an undo names the earliest applied script that's undone and shares one of its own tables" {
+  expect explained("2:b 1:a 3:ab", "3:ab").starts_with("undo 3 depends on 2,")
+  expect explained("1:a 2:ab 3:b", "2:ab 3:b").starts_with("undo 3 depends on 2,")
+}
+
+test "a script must follow the first that's new, was edited to share its table or went in later" {
+  expect explained("1:a 5:a", "1:a 2:b 3:a 4:a 5:a").starts_with("undo 5 must follow 3,")
+  expect explained("1:b 2:a", "1:a 2:a").starts_with("undo 2 must follow 1,")
+  expect explained("2:a 1:a", "1:a 2:a")
+    == "undo 1 depends on 2, undo 2 must follow 1, apply 1 again, apply 2 again"
+}
+
 // The model is a database in which each table lists the scripts that have changed it, in order.
 type Database = Map<Text, List<Script>>
 
@@ -121,10 +148,8 @@ fn sketch_of(name: Int, tables: Tables) -> Text {
   "{name}:{if tables is :undeclared { "" } else { tables.name }}"
 }
 
-test "a plan is safe, ends with the folder's database, and is as short as can be" (
-  slots: [Slot; 6],
-  is_shuffled: Bool,
-) {
+// Returns the applied scripts and the wanted ones.
+fn drawn(slots: [Slot], is_shuffled: Bool) -> (List<Script>, List<Script>) {
   var before = List<(u8, Text)>(), now = List<Text>()
   for name, slot in slots {
     sketch = sketch_of(name, slot.tables)
@@ -138,9 +163,14 @@ test "a plan is safe, ends with the folder's database, and is as short as can be
   }
 
   if is_shuffled { before.sort() }
-  applied = scripts(before.map(entry => copy entry.1).join(" "))
-  wanted = scripts(now.join(" "))
+  (scripts(before.map(entry => copy entry.1).join(" ")), scripts(now.join(" ")))
+}
 
+test "a plan is safe, ends with the folder's database, and is as short as can be" (
+  slots: [Slot; 6],
+  is_shuffled: Bool,
+) {
+  (applied, wanted) = drawn(slots, is_shuffled)
   plan = steps(applied, wanted)
   expect after(applied, plan) is some(ended) and built_from(ended) == built_from(wanted)
   expect plan.size == fewest_steps(applied, wanted)
@@ -148,5 +178,52 @@ test "a plan is safe, ends with the folder's database, and is as short as can be
   // A run that's paused or stopped picks up where it left off.
   for done in 0..=plan.size {
     expect after(applied, plan[..done]) is some(midway) and steps(midway, wanted) == plan[done..]
+  }
+}
+
+fn share_a_table(a: Script, b: Script) -> Bool {
+  touched_by(a).any(name => touched_by(b).has(name))
+}
+
+// The model of the reasons looks at the finished plan, and not at how the planner came to it.
+fn model_reason(applied: [Script], wanted: [Script], plan: [Step], step: Step) -> Reason? {
+  script = step.script
+  if step.direction is :apply {
+    if applied.all(saved => saved.name != script.name) { return :new }
+    return if applied.has(script) { :again } else { :edited }
+  }
+
+  if wanted.all(file => file.name != script.name) { return :vanished }
+  place = wanted.find(script) else return :edited
+  applied_before = applied[..try applied.find(script)]
+  for earlier in applied_before {
+    if share_a_table(earlier, script) and plan.has(Step { direction: :undo, script: earlier }) {
+      return :depends_on(earlier.name)
+    }
+  }
+
+  for earlier in wanted[..place] {
+    if share_a_table(earlier, script) and not applied_before.has(earlier) {
+      return :must_follow(earlier.name)
+    }
+  }
+
+  none
+}
+
+test "each step has the model's reason, whatever has happened to the marks" (
+  slots: [Slot; 6],
+  is_shuffled: Bool,
+  marks: [(Bool, Bool); 6],
+) {
+  (applied, wanted) = drawn(slots, is_shuffled)
+  var marked = copy wanted
+  for at, edit script in marked { (script.up.loses_data, script.down.loses_data) = marks[at] }
+
+  plan = steps(applied, wanted)
+  found = reasons(applied, marked)
+  expect found.size == plan.size
+  for at, step in plan {
+    expect model_reason(applied, wanted, plan, step) == found[at]
   }
 }
