@@ -57,6 +57,7 @@ type Action =
   | watch(Following)     // keep the database in step until stopped
   | sync(Following)      // bring the database in step once
   | status               // show what's applied, and the steps that are planned
+  | plan                 // list the planned steps, with the reason for each
   | approve(code: Text)  // allow the paused step to lose data
   | show(script: Text)   // print a script as it was when it was applied
   // say whether an uncertain script is applied or undone
@@ -118,6 +119,11 @@ fn run(options: Options) -> u8 {
       follow.watch(following.setup(scripts, state), outcome => output.describe(outcome, state))
     :sync(following) => return sync(following.setup(scripts, state))
     :status => requests.status(scripts, state)
+    :plan => return match requests.list_plan(scripts, state) {
+      :harmless => 0
+      :loses_data => 3
+      :uncertain => 4
+    }
     :approve(code) => requests.approve(state, code)
     :show(name) => requests.show(state, name)
     :resolve(name, presence) => requests.resolve(state, name, presence)

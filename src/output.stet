@@ -6,6 +6,7 @@ import system
 import ./approval
 import ./follow { Outcome }
 import ./ledger
+import ./plan { Reason, Step }
 
 // Flushes each line, so that it comes before whatever a command prints next.
 pub fn say(line: Str) {
@@ -30,10 +31,7 @@ pub fn describe(outcome: Outcome, state: Path) {
     :in_step(count) => say("in step: {count.with_noun("script", "scripts")} applied")
     :paused(step) => {
       say("paused: {step.title()} loses data")
-      for line in step.section().instructions.trim().lines() {
-        say("  | {line.replace("\t", "  ")}")
-      }
-
+      quote_instructions(step)
       say("  To go on, run: {instep} approve {approval.code_of(step)}")
     }
     :uncertain(uncertain) => {
@@ -47,6 +45,21 @@ pub fn describe(outcome: Outcome, state: Path) {
     :unreadable(reason) => complain(reason)
     :not_done(step, reason) => complain("{step.title()} changed nothing: {reason}")
   }
+}
+
+pub fn list_steps(steps: [Step], reasons: [Reason]) {
+  require reasons.size == steps.size
+
+  for at, step in steps {
+    loses_data = step.section().loses_data
+    mark = if loses_data { ", loses data" } else { "" }
+    say("planned: {step.title()} ({reasons[at].phrase()}{mark})")
+    if loses_data { quote_instructions(step) }
+  }
+}
+
+fn quote_instructions(step: Step) {
+  for line in step.section().instructions.trim().lines() { say("  | {line.replace("\t", "  ")}") }
 }
 
 fn as_operand(name: Str) -> Text {

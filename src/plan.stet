@@ -20,6 +20,8 @@ pub fn Step.section(self) -> read Section {
 
 pub fn Step.title(self) -> Text { "{@direction.name} {@script.name}" }
 
+pub fn loses_data(planned: [Step]) -> Bool { planned.any(step => step.section().loses_data) }
+
 // Gives the applied scripts the marks that the folder has for their undoing. The same instructions
 // count as well as the same name, since a script may be renamed as it's marked.
 pub fn with_undo_marks(take applied: List<Script>, wanted: [Script]) -> List<Script> {

@@ -16,13 +16,16 @@ fn open_ledger(state: Path) -> Ledger {
   }
 }
 
-pub fn status(scripts: Path, state: Path) {
-  var applied = List<Script>(), uncertain: Uncertain? = none
-  if io.exists(records_folder(state)) {
-    ledger = open_ledger(state)
-    (applied, uncertain) = (ledger.scripts(), ledger.uncertain())
-  }
+// Returns what's applied and what's uncertain. With no state folder there's nothing, and none is
+// made.
+fn read_ledger(state: Path) -> (List<Script>, Uncertain?) {
+  if not io.exists(records_folder(state)) { return ([], none) }
+  ledger = open_ledger(state)
+  (ledger.scripts(), ledger.uncertain())
+}
 
+pub fn status(scripts: Path, state: Path) {
+  (applied, uncertain) = read_ledger(state)
   for script in applied {
     if uncertain?.step.script != script { say("applied: {script.name}") }
   }
@@ -39,6 +42,24 @@ pub fn status(scripts: Path, state: Path) {
 
     say("planned: {step.title()}{mark}")
   }
+}
+
+// What `list_plan` found.
+pub type Prospect = harmless | loses_data | uncertain
+
+pub fn list_plan(scripts: Path, state: Path) -> Prospect {
+  (saved, uncertain) = read_ledger(state)
+  if uncertain is some(found) {
+    output.describe(:uncertain(found), state)
+    return :uncertain
+  }
+
+  wanted = folder.read_scripts(scripts)
+  applied = plan.with_undo_marks(saved, wanted)
+  planned = plan.steps(applied, wanted)
+  if planned.is_empty() { say("nothing to do") }
+  output.list_steps(planned, plan.reasons(applied, wanted))
+  if plan.loses_data(planned) { :loses_data } else { :harmless }
 }
 
 pub fn show(state: Path, name: Str) {
