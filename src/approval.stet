@@ -1,4 +1,4 @@
-// The pause before a step that loses data, and the user's approval of it.
+// The pause before a step or a plan that loses data, and the user's approval of it.
 //
 // Both are kept in one file in the state folder, under the ledger's lock.
 import codec
@@ -10,37 +10,72 @@ import ./plan { Step }
 
 pub const pause_name = ".pause.json"
 
-data Pause { step: Step, is_approved: Bool }
+// What the user is asked to approve.
+pub type Request = step(Step) | plan(List<Step>)
+
+// A step's pause is saved as it always was, since the watcher that reads it may be an older instep.
+pub data Pause { step: Step?, plan: List<Step>?, is_approved: Bool }
+  where (step is none) != (plan is none)
+
 Pause is Json { is_saved = true }
+
+fn Pause.new(request: Request, is_approved: Bool) -> Pause {
+  match request {
+    :step(step) => Pause { step, plan: none, is_approved }
+    :plan(steps) => Pause { step: none, plan: steps, is_approved }
+  }
+}
+
+pub fn Pause.request(self) -> Request {
+  if @step is some(step) { :step(step) } else { :plan(@plan else panic("it has one of the two")) }
+}
 
 // The user approves a step by this code and not by its script's name, since the script may have
 // been edited again since they looked.
-pub fn code_of(step: Step) -> Text { codec.hex(sha256.sha256(json.encode(step))[..4]) }
+pub fn code_of(step: Step) -> Text { short_hash(json.encode(step)) }
 
-pub fn ask(ledger: Ledger, step: Step) {
-  claim before save_pause(_, pause) { pause == Pause { step, is_approved: false } }
+pub fn code_of_plan(steps: [Step]) -> Text { short_hash(steps.map(step => code_of(step)).join("")) }
 
-  save_pause(ledger, Pause { step, is_approved: false })
+fn short_hash(text: Str) -> Text { codec.hex(sha256.sha256(text)[..4]) }
+
+pub fn Request.code(self) -> Text {
+  match self {
+    :step(step) => code_of(step)
+    :plan(steps) => code_of_plan(steps)
+  }
 }
 
-pub fn paused_step(ledger: Ledger, code: Str) -> Step? {
-  pause = try read_pause(ledger)
-  if code_of(pause.step) == code { pause.step } else { none }
+pub fn Request.title(self) -> Text {
+  match self {
+    :step(step) => step.title()
+    :plan(steps) => steps.size.with_noun("step")
+  }
 }
 
-pub fn grant(ledger: Ledger, step: Step) { save_pause(ledger, Pause { step, is_approved: true }) }
+pub fn ask(ledger: Ledger, request: Request) {
+  claim before save_pause(_, pause) { pause.request() == request and not pause.is_approved }
 
-// Ends the pause, and returns its step if that was approved. The approval is gone from the disk
+  save_pause(ledger, Pause(request, false))
+}
+
+pub fn paused_request(ledger: Ledger, code: Str) -> Request? {
+  request = (try read_pause(ledger)).request()
+  if request.code() == code { request } else { none }
+}
+
+pub fn grant(ledger: Ledger, request: Request) { save_pause(ledger, Pause(request, true)) }
+
+// Ends the pause, and returns its request if that was approved. The approval is gone from the disk
 // before anyone can act on it, so not even a crash lets it count twice.
-pub fn collect(ledger: Ledger) -> Step? {
-  claim if succeeds and result is some(step) {
-    (last read_pause returned pause and pause == Pause { step, is_approved: true })
+pub fn collect(ledger: Ledger) -> Request? {
+  claim if succeeds and result is some(request) {
+    (last read_pause returned some(pause) and pause.is_approved and pause.request() == request)
       and any io.remove(path, durable) returned _ { path == pause_file(ledger) and durable }
   }
 
   pause = try read_pause(ledger)
   io.remove(pause_file(ledger))
-  if pause.is_approved { pause.step } else { none }
+  if pause.is_approved { pause.request() } else { none }
 }
 
 // It's among the records, which git ignores, so that a checkout can't bring an approval back.

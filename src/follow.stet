@@ -84,7 +84,7 @@ fn run_pass(setup: Setup, snapshot: Snapshot, edit watcher: Watcher) -> Outcome?
         if script.down.loses_data
             and (script.name == step.script.name
               or script.down.instructions == step.script.down.instructions) {
-          (last approval.collect returned approved and approved == step)
+          (last approval.collect returned approved and approved == :step(step))
             and command.run never called
         }
       }
@@ -129,8 +129,8 @@ fn run_pass(setup: Setup, snapshot: Snapshot, edit watcher: Watcher) -> Outcome?
 
     // An approval was given for the database as it then was, so it lapses if another step comes
     // first.
-    if step.section().loses_data and not (index == 0 and approved == step) {
-      approval.ask(ledger, step)
+    if step.section().loses_data and not (index == 0 and approved == :step(step)) {
+      approval.ask(ledger, :step(step))
       return :paused(step)
     }
 

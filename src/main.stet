@@ -35,7 +35,9 @@ claim before follow.run_pass(_, snapshot, _) {
 
 // A step that loses data only runs on an approval of exactly that step.
 claim before command.run(_, _, step) {
-  if step.section().loses_data { last approval.collect returned approved and approved == step }
+  if step.section().loses_data {
+    last approval.collect returned approved and approved == :step(step)
+  }
 }
 
 // Only the user can give that approval.

@@ -70,19 +70,19 @@ pub fn show(state: Path, name: Str) {
 }
 
 pub fn approve(state: Path, code: Str) {
-  // What's approved is the step that's paused, and only by its own code.
+  // What's approved is the step or the plan that's paused, and only by its own code.
   claim before approval.save_pause(_, saved) {
     last approval.read_pause returned some(paused)
-      and saved.step == paused.step
-      and approval.code_of(saved.step) == code
+      and saved.request() == paused.request()
+      and saved.request().code() == code
   }
 
   ledger = open_ledger(state)
-  step = approval.paused_step(ledger, code)
+  request = approval.paused_request(ledger, code)
     else fail Refused { message: "no step with the code {code} is waiting for approval" }
   watcher.wake(state)
-  approval.grant(ledger, step)
-  say("approved: {step.title()}")
+  approval.grant(ledger, request)
+  say("approved: {request.title()}")
 }
 
 pub fn resolve(state: Path, name: Str, presence: Presence) {
