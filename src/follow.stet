@@ -4,16 +4,23 @@ import ./approval
 import ./command { Ending, RollbackCode, UserCommand }
 import ./ledger { Ledger, Uncertain }
 import ./output { say }
-import ./plan { Direction, Step }
+import ./plan { Direction, Reason, Step }
 import ./privacy
 import ./watcher { Snapshot, Watcher }
 
-pub data Setup { scripts: Path, state: Path, quiet_time: Duration, command: UserCommand }
+pub data Setup {
+  scripts: Path,
+  state: Path,
+  quiet_time: Duration,
+  asks_first: Bool,
+  command: UserCommand,
+}
 
 // How a pass over the folder ended.
 pub type Outcome =
   | in_step(script_count: Size)
   | paused(Step)
+  | plan_paused(steps: List<Step>, reasons: List<Reason>)
   | uncertain(Uncertain)
   | unreadable(Text)
   | not_done(Step, reason: Text)  // The step failed, and left the database as it was.
@@ -71,9 +78,10 @@ fn run_pass(setup: Setup, snapshot: Snapshot, edit watcher: Watcher) -> Outcome?
     }
   }
 
-  // A pass collects one approval, and only its first step can use it.
+  // A pass collects one approval, and a step that loses data only runs if that allows it.
+  claim approval.collect.calls.size <= 1
   claim before command.run(_, _, step) {
-    if step.section().loses_data { approval.collect called and command.run never called }
+    if step.section().loses_data { is_allowed_next(step) }
   }
 
   // What the folder marks counts too, whatever was saved: no undo runs unapproved while the folder
@@ -84,8 +92,7 @@ fn run_pass(setup: Setup, snapshot: Snapshot, edit watcher: Watcher) -> Outcome?
         if script.down.loses_data
             and (script.name == step.script.name
               or script.down.instructions == step.script.down.instructions) {
-          (last approval.collect returned approved and approved == :step(step))
-            and command.run never called
+          is_allowed_next(step)
         }
       }
     }
@@ -122,14 +129,22 @@ fn run_pass(setup: Setup, snapshot: Snapshot, edit watcher: Watcher) -> Outcome?
   ledger.save_undo_marks(wanted)
   applied = ledger.scripts()
   planned = plan.steps(applied, wanted)
+  is_plan_approved = approved is some(:plan(steps)) and steps == planned
+  must_ask_first = setup.asks_first and plan.loses_data(planned) and not is_plan_approved
   for index, step in planned {
     invariant ledger.recorded() == plan.replayed(applied, planned[..index])
 
     if watcher.has_changed() or tasks.is_canceled() { return none }
 
-    // An approval was given for the database as it then was, so it lapses if another step comes
-    // first.
-    if step.section().loses_data and not (index == 0 and approved == :step(step)) {
+    if must_ask_first {
+      approval.ask(ledger, :plan(planned))
+      return :plan_paused(planned, plan.reasons(applied, wanted))
+    }
+
+    // A step's approval was given for the database as it then was, so it lapses if another step
+    // comes first.
+    is_approved = is_plan_approved or (index == 0 and approved == :step(step))
+    if step.section().loses_data and not is_approved {
       approval.ask(ledger, :step(step))
       return :paused(step)
     }
@@ -144,6 +159,17 @@ fn run_pass(setup: Setup, snapshot: Snapshot, edit watcher: Watcher) -> Outcome?
 
   watcher.list_folder()
   if watcher.has_changed() { none } else { :in_step(wanted.size) }
+}
+
+// Whether the pass has an approval of this step alone and has run no other, or one of its whole
+// plan in which this step comes next.
+spec fn is_allowed_next(step: Step) -> Bool {
+  last approval.collect returned some(approved) and match approved {
+    :step(only) => only == step and command.run never called
+    :plan(steps) => steps.get(command.run.calls.size) == step
+      and last plan.steps returned planned
+      and planned == steps
+  }
 }
 
 // Whether the watcher has been asked since the last step ended, and has found no change.

@@ -33,10 +33,13 @@ claim before follow.run_pass(_, snapshot, _) {
   last watcher.Watcher.settle returned settled and settled == snapshot
 }
 
-// A step that loses data only runs on an approval of exactly that step.
+// A step that loses data only runs on an approval of exactly that step, or of a plan with it.
 claim before command.run(_, _, step) {
   if step.section().loses_data {
-    last approval.collect returned approved and approved == :step(step)
+    last approval.collect returned some(approved) and match approved {
+      :step(only) => only == step
+      :plan(steps) => steps.has(step)
+    }
   }
 }
 
@@ -60,7 +63,7 @@ type Action =
   | sync(Following)      // bring the database in step once
   | status               // show what's applied, and the steps that are planned
   | plan                 // list the planned steps, with the reason for each
-  | approve(code: Text)  // allow the paused step to lose data
+  | approve(code: Text)  // allow the paused step or plan to lose data
   | show(script: Text)   // print a script as it was when it was applied
   // say whether an uncertain script is applied or undone
   | resolve(script: Text, presence: Presence)
@@ -68,6 +71,7 @@ type Action =
 data Following {
   settle: QuietTime = 500ms,        // how long the folder has to be unchanged
   rolled_back: List<RollbackCode>,  // an exit code that means it failed and changed nothing
+  ask_first: Bool,                  // if a plan loses data, pause before all of it
   program: cli.Setting,             // runs the instructions on its standard input
   arguments: cli.Rest,
 }
@@ -83,16 +87,18 @@ Options is cli.Cli {
 Following is cli.Cli {
   settle as "--settle DURATION"
   rolled_back as "--rolled-back CODE"
+  ask_first as "--ask-first"
   program as "PROGRAM"
   arguments as "ARGUMENT"
 }
 
 table exit_code(outcome: Outcome) -> u8 {
-  :in_step(_)     => 0
-  :not_done(_, _) => 1
-  :unreadable(_)  => 1
-  :paused(_)      => 3
-  :uncertain(_)   => 4
+  :in_step(_)        => 0
+  :not_done(_, _)    => 1
+  :unreadable(_)     => 1
+  :paused(_)         => 3
+  :plan_paused(_, _) => 3
+  :uncertain(_)      => 4
 }
 
 fn Following.setup(self, scripts: Path, state: Path) -> Setup {
@@ -102,7 +108,7 @@ fn Following.setup(self, scripts: Path, state: Path) -> Setup {
     rollback_codes: @rolled_back,
   }
 
-  Setup { scripts, state, quiet_time: @settle, command }
+  Setup { scripts, state, quiet_time: @settle, asks_first: @ask_first, command }
 }
 
 fn sync(setup: Setup) -> u8 {

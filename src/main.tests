@@ -931,3 +931,162 @@ test "plan makes no state folder, saves no mark, spends no approval and mends no
     expect mode_of(".instep/records/000001.json") == 0o644
   })
 }
+
+fn sql(tables: Str, up: Str, down: Str) -> Text {
+  "--! tables {tables}\n--! up\n{up};\n--! down\n{down};\n"
+}
+
+test "a plan is shown whole, is asked for again when it grows, and then runs on one approval" {
+  with_tool(() => {
+    users = with_mark(sql("users", "CREATE TABLE users (id)", "DROP TABLE users"), "down")
+    posts = with_mark(
+      sql(
+        "posts, users",
+        "CREATE TABLE posts (id, user_id)",
+        "DELETE FROM posts;\nDROP TABLE posts",
+      ),
+      "down",
+    )
+    tags = sql("tags", "CREATE TABLE tags (id)", "DROP TABLE tags")
+    label = sql("tags", "ALTER TABLE tags ADD label", "ALTER TABLE tags DROP label")
+    view = sql("posts, users", "CREATE VIEW feed AS SELECT * FROM users, posts", "DROP VIEW feed")
+    index = sql("tags", "CREATE INDEX by_id ON tags (id)", "DROP INDEX by_id")
+    for folder in ["migrations", "other"] {
+      write_file("{folder}/2_posts.sql", posts)
+      write_file("{folder}/3_tags.sql", tags)
+      write_file("{folder}/6_index.sql", index)
+    }
+
+    write_file("migrations/1_users.sql", users)
+    write_file("migrations/5_view.sql", view)
+    expect run_command("sync --ask-first --settle 0s cat") == CommandResult {
+      stdout: """
+        apply 1_users.sql
+        CREATE TABLE users (id);
+        apply 2_posts.sql
+        CREATE TABLE posts (id, user_id);
+        apply 3_tags.sql
+        CREATE TABLE tags (id);
+        apply 5_view.sql
+        CREATE VIEW feed AS SELECT * FROM users, posts;
+        apply 6_index.sql
+        CREATE INDEX by_id ON tags (id);
+        in step: 5 scripts applied
+
+        """,
+    }
+
+    write_file("migrations/1_users.sql", users.replace("(id)", "(id, name)"))
+    expect run_command("sync --ask-first --settle 0s cat") == CommandResult {
+      exit_code: 3,
+      stdout: """
+        planned: undo 5_view.sql (depends on 1_users.sql)
+        planned: undo 2_posts.sql (depends on 1_users.sql, loses data)
+          | DELETE FROM posts;
+          | DROP TABLE posts;
+        planned: undo 1_users.sql (edited, loses data)
+          | DROP TABLE users;
+        planned: apply 1_users.sql (edited)
+        planned: apply 2_posts.sql (again)
+        planned: apply 5_view.sql (again)
+        paused: 6 steps, 2 losing data
+          To go on, run: instep approve 3c2f45e7
+
+        """,
+    }
+
+    expect run_command("approve 3c2f45e7") == CommandResult { stdout: "approved: 6 steps\n" }
+    write_file("migrations/4_label.sql", label)
+    expect run_command("sync --ask-first --settle 0s cat") == CommandResult {
+      exit_code: 3,
+      stdout: """
+        planned: undo 6_index.sql (must follow 4_label.sql)
+        planned: undo 5_view.sql (depends on 1_users.sql)
+        planned: undo 2_posts.sql (depends on 1_users.sql, loses data)
+          | DELETE FROM posts;
+          | DROP TABLE posts;
+        planned: undo 1_users.sql (edited, loses data)
+          | DROP TABLE users;
+        planned: apply 1_users.sql (edited)
+        planned: apply 2_posts.sql (again)
+        planned: apply 4_label.sql (new)
+        planned: apply 5_view.sql (again)
+        planned: apply 6_index.sql (again)
+        paused: 9 steps, 2 losing data
+          To go on, run: instep approve 5dd566ab
+
+        """,
+    }
+
+    expect run_command("approve 5dd566ab") == CommandResult { stdout: "approved: 9 steps\n" }
+    expect run_command("sync --settle 0s cat") == CommandResult {
+      stdout: """
+        undo 6_index.sql
+        DROP INDEX by_id;
+        undo 5_view.sql
+        DROP VIEW feed;
+        undo 2_posts.sql
+        DELETE FROM posts;
+        DROP TABLE posts;
+        undo 1_users.sql
+        DROP TABLE users;
+        apply 1_users.sql
+        CREATE TABLE users (id, name);
+        apply 2_posts.sql
+        CREATE TABLE posts (id, user_id);
+        apply 4_label.sql
+        ALTER TABLE tags ADD label;
+        apply 5_view.sql
+        CREATE VIEW feed AS SELECT * FROM users, posts;
+        apply 6_index.sql
+        CREATE INDEX by_id ON tags (id);
+        in step: 6 scripts applied
+
+        """,
+    }
+
+    expect run_command("plan") == CommandResult { stdout: "nothing to do\n" }
+
+    write_file("other/1_users.sql", users.replace("(id)", "(id, name)"))
+    write_file("other/4_label.sql", with_mark(label, "down"))
+    write_file(
+      "other/3_wipe.sql",
+      "--! tables tags\n--! up loses data\nDELETE FROM tags;\n--! down\n-- nothing\n",
+    )
+    expect run_command("--scripts other plan") == CommandResult {
+      exit_code: 3,
+      stdout: """
+        planned: undo 6_index.sql (depends on 4_label.sql)
+        planned: undo 5_view.sql (vanished)
+        planned: undo 4_label.sql (must follow 3_wipe.sql, loses data)
+          | ALTER TABLE tags DROP label;
+        planned: apply 3_wipe.sql (new, loses data)
+          | DELETE FROM tags;
+        planned: apply 4_label.sql (again)
+        planned: apply 6_index.sql (again)
+
+        """,
+    }
+  })
+}
+
+test "a plan of one step has its own code, and its pause names the state folder" {
+  with_tool(() => {
+    write_script("1", "a1", up: "up loses data")
+    expect run_command("--state other sync --ask-first db").stdout == """
+      planned: apply 1.sql (new, loses data)
+        | make a1
+      paused: 1 step, 1 losing data
+        To go on, run: instep --state=other approve da299d80
+
+      """
+    expect run_command("--state other approve 6dedd6cf") == CommandResult {
+      exit_code: 1,
+      stderr: "instep: no step with the code 6dedd6cf is waiting for approval\n",
+    }
+
+    expect run_command("--state other approve da299d80").stdout == "approved: 1 step\n"
+    expect run_command("--state other sync --ask-first db").exit_code == 0
+    expect history() == "make a1"
+  })
+}

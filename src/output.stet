@@ -34,6 +34,12 @@ pub fn describe(outcome: Outcome, state: Path) {
       quote_instructions(step)
       say("  To go on, run: {instep} approve {approval.code_of(step)}")
     }
+    :plan_paused(steps, reasons) => {
+      list_steps(steps, reasons)
+      losing = steps.count(step => step.section().loses_data)
+      say("paused: {steps.size.with_noun("step")}, {losing.with_commas()} losing data")
+      say("  To go on, run: {instep} approve {approval.code_of_plan(steps)}")
+    }
     :uncertain(uncertain) => {
       name = as_operand(uncertain.step.script.name)
       say("uncertain: {uncertain.step.title()}: {uncertain.reason}")
