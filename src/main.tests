@@ -332,8 +332,8 @@ fn approval_in(printed: Str) -> Text {
   after.lines()[0]
 }
 
-fn sync_until_paused() -> Text {
-  paused = run_command("sync db")
+fn sync_until_paused(command: Str = "sync db") -> Text {
+  paused = run_command(command)
   expect paused.exit_code == 3
   approval_in(paused.stdout)
 }
@@ -1088,5 +1088,216 @@ test "a plan of one step has its own code, and its pause names the state folder"
     expect run_command("--state other approve da299d80").stdout == "approved: 1 step\n"
     expect run_command("--state other sync --ask-first db").exit_code == 0
     expect history() == "make a1"
+  })
+}
+
+const ask_first = "sync --ask-first db"
+
+// Leaves this plan to be made: drop a2, drop a1 (which loses data), make a3, make a2.
+fn edit_beneath_a_dependent() {
+  write_script("1", "a1", down: "down loses data")
+  write_script("2", "a2")
+  expect run_command(ask_first).exit_code == 0
+  write_script("1", "a3")
+}
+
+const before_plan = "make a1, make a2"
+const after_plan = "make a1, make a2, drop a2, drop a1, make a3, make a2"
+
+test "a plan's approval lapses for good if anything else is planned, or nothing can be" {
+  with_tool(() => {
+    edit_beneath_a_dependent()
+    approve = sync_until_paused(ask_first)
+    expect run_command(approve).exit_code == 0
+
+    (command, exit_code) = match each(
+      "edited",
+      "marked",
+      "added",
+      "reverted",
+      "malformed",
+      "gone",
+    ) {
+      "edited" => {
+        write_script("1", "a4")
+        (ask_first, 3)
+      }
+      "marked" => {
+        write_script("1", "a3", down: "down loses data")
+        (ask_first, 3)
+      }
+      "added" => {
+        write_script("3", "b1")
+        (ask_first, 3)
+      }
+      "reverted" => {
+        write_script("1", "a1")
+        (each(ask_first, "sync db"), 0)
+      }
+      "malformed" => {
+        write_file("migrations/1.sql", "malformed")
+        (each(ask_first, "sync db"), 1)
+      }
+      else => ("--scripts missing sync db", 1)
+    }
+
+    expect run_command(command).exit_code == exit_code
+    expect run_command(approve).exit_code == 1
+
+    write_script("1", "a3")
+    if read_file("migrations/3.sql") is not none { remove_file("migrations/3.sql") }
+    expect sync_until_paused(ask_first) == approve and history() == before_plan
+  })
+}
+
+test "without the option, a plan that's unapproved or has changed runs up to its step's pause" {
+  with_tool(() => {
+    edit_beneath_a_dependent()
+    approve = sync_until_paused(ask_first)
+    if each(false, true) {
+      expect run_command(approve).exit_code == 0
+      write_script("3", "b1")
+    }
+
+    expect run_command("sync db").stdout.starts_with("undo 2.sql\npaused: undo 1.sql loses data\n")
+    expect run_command(approve).exit_code == 1 and history() == "{before_plan}, drop a2"
+  })
+}
+
+test "a step's approval lapses under --ask-first, even if that step is the whole plan" {
+  with_tool(() => {
+    write_script("1", "a1", up: "up loses data")
+    approve = sync_until_paused()
+    expect run_command(approve).exit_code == 0
+    expect sync_until_paused(ask_first) != approve
+    expect sync_until_paused() == approve and history() == ""
+  })
+}
+
+test "new marks are saved while a plan is paused" {
+  with_tool(() => {
+    write_script("1", "a1")
+    expect run_command(ask_first).exit_code == 0
+    write_script("1", "a2", down: "down loses data")
+    _ = sync_until_paused(ask_first)
+    expect run_command("show 1.sql").stdout == script_text("a1", "up", "down loses data")
+  })
+}
+
+test "a watcher runs a plan once it's approved, and ends its pause if the user switches back" {
+  with_tool(() => {
+    edit_beneath_a_dependent()
+    watching = start_command("watch --ask-first db")
+    wait(20s)
+    approve = approval_in(watching.stdout())
+    write_script("1", "a1")
+    wait(5s)
+    expect watching.stdout().ends_with("in step: 2 scripts applied\n")
+    expect run_command(approve).exit_code == 1
+
+    write_script("1", "a3")
+    wait(20s)
+    expect history() == before_plan
+    expect run_command(approve).exit_code == 0
+    wait(20s)
+    expect history() == after_plan and watching.stdout().ends_with("in step: 2 scripts applied\n")
+  })
+}
+
+test "what remains of a plan that's cut short needs a new approval, but only if it loses data" {
+  with_tool(() => {
+    edit_beneath_a_dependent()
+    approve = sync_until_paused(ask_first)
+    expect run_command(approve).exit_code == 0
+    syncing = start_command(ask_first)
+    is_past_the_loss = each(false, true)
+    wait(if is_past_the_loss { 4s } else { 2s })
+    match each("stop", "crash", "rewrite") {
+      "stop" => syncing.signal(:term)
+      "crash" => {
+        power_loss()
+        resolve_truthfully()
+      }
+      else => write_script("2", "a2")
+    }
+
+    wait(20s)
+    expect run_command(approve).exit_code == 1
+    if not is_past_the_loss {
+      again = sync_until_paused(ask_first)
+      expect history() == "{before_plan}, drop a2"
+      expect run_command(again).stdout == "approved: 3 steps\n"
+    }
+
+    expect run_command(ask_first).exit_code == 0 and history() == after_plan
+  })
+}
+
+test "whatever fails, one approval never starts a plan twice" {
+  set_time_limit(120s)
+  with_tool(() => {
+    // The first step changes nothing, so the same plan is made again.
+    write_file("migrations/1.sql", "--! up\nexit 3\n--! down\ndrop a1\n")
+    write_script("2", "a2", up: "up loses data")
+    expect run_command(sync_until_paused(ask_first)).exit_code == 0
+    _ = simulate(() => run_command("sync --ask-first --rolled-back 3 db"))
+    for _ in 0..2 {
+      _ = run_command("resolve 1.sql undone")
+      _ = run_command("sync --ask-first --rolled-back 3 db")
+    }
+
+    expect Database.history.size <= 1
+  })
+}
+
+test "whatever fails, nothing of an unapproved plan runs, and its pause is private" {
+  set_time_limit(120s)
+  with_tool(() => {
+    main_host().edit_disk(disk => { disk.default_umask = 0 })
+    edit_beneath_a_dependent()
+    _ = simulate(() => run_command(ask_first))
+    _ = sync_until_paused(ask_first)
+    expect history() == before_plan and copies().all(path => mode_of(path) == 0o600)
+  })
+}
+
+test "commands at the same time run an approved plan once" {
+  set_time_limit(120s)
+  with_tool(() => {
+    edit_beneath_a_dependent()
+    approve = sync_until_paused(ask_first)
+    commands = [approve, ask_first, "plan", approve, ask_first]
+    results = simulate(only: [], () => tasks.map(commands, command => run_command(command)))
+    expect results[0].exit_code == 0 or results[3].exit_code == 0
+    expect run_command(ask_first).exit_code == 0 and history() == after_plan
+  })
+}
+
+// "planned: undo 1.sql (edited)" gives "undo 1.sql".
+fn titles_in(listed: Str) -> List<Text> {
+  listed.lines().filter_map(line => copy (try line.strip_prefix("planned: ")).cut_text(" (").0)
+}
+
+test "whatever happens to the files, --ask-first runs just what was listed, and asks if it's lossy" (
+  rounds: [Round; 4],
+) {
+  set_time_limit(120s)
+  with_tool(() => {
+    write_file("migrations/README", "")
+    for round in rounds {
+      _ = replace_folder(round.files)
+      listed = run_command("plan")
+      if listed.stdout.contains("loses data") {
+        (ran, paused) = (history(), run_command(ask_first))
+        expect (listed.exit_code, paused.exit_code) == (3, 3) and history() == ran
+        expect paused.stdout.starts_with("{listed.stdout}paused: ")
+        if not round.approves { continue }
+        expect run_command(approval_in(paused.stdout)).exit_code == 0
+      }
+
+      synced = run_command(ask_first)
+      steps = synced.stdout.lines().filter(line => not line.starts_with("in step"))
+      expect synced.exit_code == 0 and steps.join("\n") == titles_in(listed.stdout).join("\n")
+    }
   })
 }
