@@ -59,7 +59,7 @@ pub fn ask(ledger: Ledger, request: Request) {
 }
 
 pub fn paused_request(ledger: Ledger, code: Str) -> Request? {
-  request = (try read_pause(ledger)).request()
+  request = (try read_pause(ledger.folder)).request()
   if request.code() == code { request } else { none }
 }
 
@@ -70,22 +70,30 @@ pub fn grant(ledger: Ledger, request: Request) { save_pause(ledger, Pause(reques
 pub fn collect(ledger: Ledger) -> Request? {
   claim if succeeds and result is some(request) {
     (last read_pause returned some(pause) and pause.is_approved and pause.request() == request)
-      and any io.remove(path, durable) returned _ { path == pause_file(ledger) and durable }
+      and any io.remove(path, durable) returned _ { path == pause_file(ledger.folder) and durable }
   }
 
-  pause = try read_pause(ledger)
-  io.remove(pause_file(ledger))
+  pause = try read_pause(ledger.folder)
+  io.remove(pause_file(ledger.folder))
   if pause.is_approved { pause.request() } else { none }
 }
 
+// Ends a plan's pause and any approval of it, for when the ledger can't be opened. That's safe
+// without the lock, since it can only take an approval away.
+pub fn abandon_plan(state: Path) {
+  if read_pause(state)?.plan is not none { io.remove(pause_file(state)) }
+}
+
 // It's among the records, which git ignores, so that a checkout can't bring an approval back.
-fn pause_file(ledger: Ledger) -> Path { "{records_folder(ledger.folder)}/{pause_name}" }
+fn pause_file(state: Path) -> Path { "{records_folder(state)}/{pause_name}" }
 
-fn save_pause(ledger: Ledger, pause: Pause) { io.save(pause_file(ledger), json.encode(pause)) }
+fn save_pause(ledger: Ledger, pause: Pause) {
+  io.save(pause_file(ledger.folder), json.encode(pause))
+}
 
-fn read_pause(ledger: Ledger) -> Pause? {
-  saved = io.read(pause_file(ledger)) catch io.Error { reason: :missing, .. } { return none }
+fn read_pause(state: Path) -> Pause? {
+  saved = io.read(pause_file(state)) catch io.Error { reason: :missing, .. } { return none }
   json.decode_saved<Pause>(saved) catch e {
-    fail Damaged { file: pause_file(ledger).display(), reason: "{e}" }
+    fail Damaged { file: pause_file(state).display(), reason: "{e}" }
   }
 }

@@ -2,7 +2,7 @@
 import tasks
 import ./approval
 import ./command { Ending, RollbackCode, UserCommand }
-import ./ledger { Ledger, Uncertain }
+import ./ledger { Damaged, Ledger, Uncertain }
 import ./output { say }
 import ./plan { Direction, Reason, Step }
 import ./privacy
@@ -118,7 +118,11 @@ fn run_pass(setup: Setup, snapshot: Snapshot, edit watcher: Watcher) -> Outcome?
       and after command.run returned _ { Watcher.list_folder returned _ }
   }
 
-  var ledger = Ledger.open(setup.state, forever)
+  var ledger = Ledger.open(setup.state, forever) catch Damaged(damage) {
+    approval.abandon_plan(setup.state)
+    fail damage
+  }
+
   approved = approval.collect(ledger)
   if ledger.uncertain() is some(uncertain) { return :uncertain(uncertain) }
   wanted = match snapshot {

@@ -1150,6 +1150,18 @@ test "a plan's approval lapses for good if anything else is planned, or nothing 
   })
 }
 
+test "a plan's approval lapses if a record is damaged, though a step's doesn't" {
+  with_tool(() => {
+    write_script("1", "a1", up: "up loses data")
+    (command, exit_code, ran) = each((ask_first, 3, ""), ("sync db", 0, "make a1"))
+    expect run_command(sync_until_paused(command)).exit_code == 0
+    write_file(".instep/records/stray", "")
+    expect run_command(command).stderr.contains("stray is damaged")
+    remove_file(".instep/records/stray")
+    expect run_command(command).exit_code == exit_code and history() == ran
+  })
+}
+
 test "without the option, a plan that's unapproved or has changed runs up to its step's pause" {
   with_tool(() => {
     edit_beneath_a_dependent()
