@@ -78,10 +78,32 @@ fn run_pass(setup: Setup, snapshot: Snapshot, edit watcher: Watcher) -> Outcome?
     }
   }
 
-  // A pass collects one approval, and a step that loses data only runs if that allows it.
+  // A pass collects one approval, before any step. One that loses data only runs if that allows it.
   claim approval.collect.calls.size <= 1
   claim before command.run(_, _, step) {
-    if step.section().loses_data { is_allowed_next(step) }
+    approval.collect returned _ and if step.section().loses_data { is_allowed_next(step) }
+  }
+
+  // With --ask-first, not even a harmless step runs unapproved if its plan loses data.
+  claim before command.run(_, _, _) {
+    if setup.asks_first {
+      is_approved_whole() or last plan.steps returned planned and is_harmless(planned)
+    }
+  }
+
+  // A plan is paused before any of it has run, and the steps to show are those saved for approval.
+  claim if succeeds and result is some(:plan_paused(shown, reasons)) {
+    command.run never called
+      and (last plan.steps returned planned and planned == shown)
+      and (last approval.ask(_, asked) returned _ and asked == :plan(shown))
+      and reasons.size == shown.size
+  }
+
+  // A plan that's approved or harmless never pauses, and only --ask-first pauses a whole one.
+  claim before approval.ask(_, asked) {
+    not is_approved_whole()
+      and (last plan.steps returned planned and not is_harmless(planned))
+      and (asked is :plan(_)) == setup.asks_first
   }
 
   // What the folder marks counts too, whatever was saved: no undo runs unapproved while the folder
@@ -170,10 +192,19 @@ fn run_pass(setup: Setup, snapshot: Snapshot, edit watcher: Watcher) -> Outcome?
 spec fn is_allowed_next(step: Step) -> Bool {
   last approval.collect returned some(approved) and match approved {
     :step(only) => only == step and command.run never called
-    :plan(steps) => steps.get(command.run.calls.size) == step
-      and last plan.steps returned planned
-      and planned == steps
+    :plan(steps) => is_approved_whole() and steps.get(command.run.calls.size) == step
   }
+}
+
+// Whether the pass has an approval of exactly the steps that it planned, in that order.
+spec fn is_approved_whole() -> Bool {
+  last approval.collect returned some(:plan(steps))
+    and last plan.steps returned planned
+    and planned == steps
+}
+
+spec fn is_harmless(planned: [Step]) -> Bool {
+  every step in planned { not step.section().loses_data }
 }
 
 // Whether the watcher has been asked since the last step ended, and has found no change.

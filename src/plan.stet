@@ -133,6 +133,9 @@ pub fn steps(applied: [Script], wanted: [Script]) -> List<Step> {
   // A database that's in step is left alone, whatever has happened to the marks.
   claim if differ_only_in_marks(applied, wanted) { result.is_empty() }
 
+  // There's a reason for each step.
+  claim result.size == reasons(applied, wanted).size
+
   plan = compare(applied, wanted)
   undoing = plan.undo.reversed().map(at => Step { direction: :undo, script: applied[at] })
   applying = plan.apply.map(at => Step { direction: :apply, script: wanted[at] })
@@ -241,6 +244,7 @@ spec fn has_to_move(applied: [Script], wanted: [Script], undo: [Size], at: Int) 
 // being undone, and nothing that it would depend on has yet to be applied.
 fn compare(applied: [Script], wanted: [Script]) -> Plan {
   claim rises_below(result.undo, applied.size) and rises_below(result.apply, wanted.size)
+  claim result.undo_reasons.size == result.undo.size
 
   // The scripts that stay are the wanted ones that aren't to be applied.
   claim every at in 0..applied.size { result.undo.has(at) or has_alike(wanted, applied[at]) }

@@ -48,6 +48,10 @@ pub fn status(scripts: Path, state: Path) {
 pub type Prospect = harmless | loses_data | uncertain
 
 pub fn list_plan(scripts: Path, state: Path) -> Prospect {
+  // It runs nothing, and only reads, apart from locking and syncing the records as it opens them.
+  claim never uses programs
+  claim never uses files except [files.read, io.lock, io.sync]
+
   (saved, uncertain) = read_ledger(state)
   if uncertain is some(found) {
     output.describe(:uncertain(found), state)
