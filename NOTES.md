@@ -1,7 +1,15 @@
 # Notes
 
 ## Open questions
-None.
+`--retries` was asked for whenever a step's command fails. In three cases that would break a rule that
+always holds, so the rule is kept and the step ends as it would without the option.
+- Should a failure without a `--rolled-back` code be retried? It isn't, since the step may be half done
+  (rule 4). So `--retries` does nothing without `--rolled-back`.
+- Should an approval cover the retries of a try that was rolled back? It doesn't, since it's good for
+  one run of each step (rules 3 and 10). So a step that loses data is never retried, and nor is any step
+  of an approved plan, even a harmless one.
+- Should the retries go on once a changed folder has settled, if the step is still called for? They
+  end at the change (rule 7), which leaves an undo for the user to resolve.
 
 ## Rules that always hold
 1. My script is undone with the instructions that were saved when it was applied, whatever has
@@ -21,6 +29,8 @@ None.
 9. With `--ask-first`, no step of a plan that loses data runs until I've approved that very plan.
 10. A plan's approval allows only the steps that I was shown, in that order, once each.
 11. `plan` never changes anything.
+12. A step that has succeeded is never retried.
+13. No step is retried more than `--retries` times in a row.
 
 ## Other rules
 - Any change to a script's instructions or tables is an edit, even to its spacing or line endings. A
@@ -73,14 +83,21 @@ None.
 - `depends on X` only names a script that shares a table with the one that's undone, and not one that
   it depends on through another.
 - A step that fails is uncertain, like one that crashes, unless it's an apply that exits with a
-  `--rolled-back` code. A failed undo is uncertain even then. Those codes go from 1 to 127.
+  `--rolled-back` code. A failed undo is uncertain even then, unless it's retried. Those codes go from
+  1 to 127.
+- With `--retries N`, an apply or an undo that exits with a `--rolled-back` code is run again after a
+  second, up to N times, unless it ran on an approval. Each time that a step is planned, it has all N.
+- A signal or a change to the folder, during a try or a wait, ends the retries. The step then ends as
+  its last try did, so `sync` exits and doesn't plan again.
+- A crash during the wait for a retry also leaves the step as its last try did: an apply has changed
+  nothing, and an undo is uncertain.
 - Only the saved undo instructions are ever run, even if they're wrong. The user then undoes the
   script by hand, and says so with `resolve`.
 - A command that can't be started changes nothing, and leaves nothing uncertain.
 - A process that the command leaves running is killed after 2 seconds, and the step is uncertain,
   whatever the exit code.
-- Only one `watch` or `sync` can use a state folder at a time. While steps are running, the other
-  commands wait for 5 seconds and then give up.
+- Only one `watch` or `sync` can use a state folder at a time. While steps are running or waiting
+  for a retry, the other commands wait for 5 seconds and then give up.
 - A watcher carries on after a problem with the scripts or a step, but exits if its state folder is
   removed, is damaged or can't be written. If it's removed during a step, the step isn't recorded.
 - Every file and folder that instep makes is private to the user, including a new state folder and any
