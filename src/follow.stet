@@ -13,8 +13,13 @@ pub data Setup {
   state: Path,
   quiet_time: Duration,
   asks_first: Bool,
+  retries: Retries,
   command: UserCommand,
 }
+
+pub type Retries = Int where 0 <= it <= 100
+
+const retry_delay = 1s
 
 // How a pass over the folder ended.
 pub type Outcome =
@@ -160,7 +165,7 @@ fn run_pass(setup: Setup, snapshot: Snapshot, edit watcher: Watcher) -> Outcome?
   for index, step in planned {
     invariant ledger.recorded() == plan.replayed(applied, planned[..index])
 
-    if watcher.has_changed() or tasks.is_canceled() { return none }
+    if is_interrupted(edit watcher) { return none }
 
     if must_ask_first {
       approval.ask(ledger, :plan(planned))
@@ -175,8 +180,9 @@ fn run_pass(setup: Setup, snapshot: Snapshot, edit watcher: Watcher) -> Outcome?
       return :paused(step)
     }
 
-    // A request to stop lets the step finish, since cutting it short would make it uncertain.
-    stopped = tasks.uncanceled(forever, () => take_step(setup, edit ledger, step))
+    // An approval is good for one run of each step that it covers.
+    retries = if is_plan_approved or step.section().loses_data { 0 } else { setup.retries }
+    stopped = take_step(setup, edit ledger, edit watcher, step, retries)
     if stopped is some(outcome) { return outcome }
   }
 
@@ -213,8 +219,47 @@ spec fn is_folder_unchanged() -> Bool {
     and after command.run returned _ { Watcher.has_changed returned false }
 }
 
+fn is_interrupted(edit watcher: Watcher) -> Bool { watcher.has_changed() or tasks.is_canceled() }
+
+// Returns none if the step was done, and otherwise how its last try ended.
+fn take_step(
+  setup: Setup,
+  edit ledger: Ledger,
+  edit watcher: Watcher,
+  step: Step,
+  retries: Retries,
+) -> Outcome? {
+  // A request to stop lets a try finish, since cutting it short would make the step uncertain.
+  var failure = try tasks.uncanceled(forever, () => try_step(setup, edit ledger, step))
+  for retry in 1..=retries {
+    // After any other failure, the command can't be started or the step may be half done.
+    code = rollback_code(failure.ending, setup.command.rollback_codes) else break
+    if is_interrupted(edit watcher) { break }
+
+    say("retry {retry} of {retries}: {exit_reason(code)}")
+    _ = tasks.sleep(retry_delay)
+    if is_interrupted(edit watcher) { break }
+
+    failure = try tasks.uncanceled(forever, () => try_again(setup, edit ledger, step))
+  }
+
+  failure.outcome
+}
+
+// A try that didn't do its step. The ledger already has the outcome, in case it's the last.
+data Failure { ending: Ending, outcome: Outcome }
+
+// Follows a try that was rolled back.
+fn try_again(setup: Setup, edit ledger: Ledger, step: Step) -> Failure? {
+  if not ledger.is_in_place() { fail watcher.Problem.state_removed }
+
+  // A failed undo kept its mark through the wait, though its script is still applied.
+  if step.direction is :undo { ledger.conclude(:applied) }
+  try_step(setup, edit ledger, step)
+}
+
 // Returns none if the step was done.
-fn take_step(setup: Setup, edit ledger: Ledger, step: Step) -> Outcome? {
+fn try_step(setup: Setup, edit ledger: Ledger, step: Step) -> Failure? {
   // The mark is only lifted once the command has ended, and as its verdict says.
   claim before judge(judged, direction, codes) {
     (last command.run returned ended and ended == judged)
@@ -233,7 +278,7 @@ fn take_step(setup: Setup, edit ledger: Ledger, step: Step) -> Outcome? {
     ledger.recorded() == plan.after_step(old ledger.recorded(), step)
   }
 
-  claim if succeeds and result is some(:not_done(_, _)) {
+  claim if succeeds and result?.outcome is some(:not_done(_, _)) {
     ledger.recorded() == old ledger.recorded()
   }
 
@@ -252,19 +297,19 @@ fn take_step(setup: Setup, edit ledger: Ledger, step: Step) -> Outcome? {
     }
     :not_done(reason) => {
       ledger.conclude(if step.direction is :apply { :undone } else { :applied })
-      :not_done(step, reason)
+      Failure { ending, outcome: :not_done(step, reason) }
     }
     :uncertain(reason) => {
       ledger.explain(reason)
-      :uncertain(Uncertain { step, reason })
+      Failure { ending, outcome: :uncertain(Uncertain { step, reason }) }
     }
   }
 }
 
 type Verdict = done | not_done(Text) | uncertain(Text)
 
-// A failed undo is left to the user even if it was rolled back, because no edit can mend the saved
-// instructions, and resolving the step is the only way past them.
+// An undo whose last try fails is left to the user even if it was rolled back, because no edit can
+// mend the saved instructions, and resolving the step is the only way past them.
 fn judge(ending: Ending, direction: Direction, rollback_codes: [RollbackCode]) -> Verdict {
   claim (result is :done) == (ending is :exited(0))
 
@@ -275,10 +320,18 @@ fn judge(ending: Ending, direction: Direction, rollback_codes: [RollbackCode]) -
 
   match ending {
     :exited(0) => :done
-    :exited(code) if direction is :apply and rollback_codes.any(listed => listed == code) =>
-      :not_done("the command exited with {code}")
-    :exited(code) => :uncertain("the command exited with {code}")
+    :exited(code) if direction is :apply and rollback_code(ending, rollback_codes) is not none =>
+      :not_done(exit_reason(code))
+    :exited(code) => :uncertain(exit_reason(code))
     :not_started(reason) => :not_done(reason)
     :cut_short(reason) => :uncertain(reason)
   }
 }
+
+// Returns none unless the command said that it failed and changed nothing.
+fn rollback_code(ending: Ending, rollback_codes: [RollbackCode]) -> Int? {
+  :exited(code) = ending else return none
+  if rollback_codes.any(listed => listed == code) { code } else { none }
+}
+
+fn exit_reason(code: Int) -> Text { "the command exited with {code}" }

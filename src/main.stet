@@ -5,7 +5,7 @@ import sockets
 import system
 import ./approval
 import ./command { RollbackCode, UserCommand }
-import ./follow { Outcome, Setup }
+import ./follow { Outcome, Retries, Setup }
 import ./ledger { Damaged, Ledger, Presence }
 import ./output { complain }
 import ./requests { Refused }
@@ -16,7 +16,7 @@ import ./watcher
 claim never uses programs except [command.run]
 
 // Each run of a step has its own mark in the ledger, which was saved first.
-claim before command.run(_, _, step) inside follow.take_step {
+claim before command.run(_, _, step) inside follow.try_step {
   (last Ledger.begin(_, begun) returned _ and begun == step) and command.run never called
 }
 
@@ -71,6 +71,7 @@ type Action =
 data Following {
   settle: QuietTime = 500ms,        // how long the folder has to be unchanged
   rolled_back: List<RollbackCode>,  // an exit code that means it failed and changed nothing
+  retries: Retries = 0,             // how often to retry a step that's rolled back, up to 100
   ask_first: Bool,                  // if a plan loses data, pause before all of it
   program: cli.Setting,             // runs the instructions on its standard input
   arguments: cli.Rest,
@@ -87,6 +88,7 @@ Options is cli.Cli {
 Following is cli.Cli {
   settle as "--settle DURATION"
   rolled_back as "--rolled-back CODE"
+  retries as "--retries N"
   ask_first as "--ask-first"
   program as "PROGRAM"
   arguments as "ARGUMENT"
@@ -108,7 +110,7 @@ fn Following.setup(self, scripts: Path, state: Path) -> Setup {
     rollback_codes: @rolled_back,
   }
 
-  Setup { scripts, state, quiet_time: @settle, asks_first: @ask_first, command }
+  Setup { scripts, state, quiet_time: @settle, asks_first: @ask_first, retries: @retries, command }
 }
 
 fn sync(setup: Setup) -> u8 {

@@ -1,5 +1,6 @@
 // These tests run the real main on a simulated machine. Its command, `db`, talks to a database that
 // checks the rules at every call, and that outlasts the machine's crashes.
+import exec
 import file_details
 import io
 import system
@@ -13,13 +14,26 @@ import server/scenarios {
 port Database {
   // Returns the command's exit code.
   execute(instructions: Str) -> u8
+
+  // Returns the exit code that a test has set for the next try, or else 0.
+  next_code() -> u8
 }
 
 // A change is named by its table's letter and a version, as in a1.
-shared type FakeDatabase { changes: List<Text> = [], history: List<Text> = [] }
+shared type FakeDatabase {
+  changes: List<Text> = [],
+  history: List<Text> = [],
+  codes: List<u8> = [],
+}
 
 FakeDatabase is Database {
   fn execute(edit self, instructions: Str) -> u8 {
+    code = @next_code()
+    if code != 0 {
+      @history.push("{instructions.trim()} failed")
+      return code
+    }
+
     @history.push(instructions.trim())
     match instructions.words().list() {
       ["make", change] => {
@@ -31,11 +45,15 @@ FakeDatabase is Database {
         expect @changes.last_where(other => other[0] == change[0]) is some(last) and last == change
         @changes.retain(other => other != change)
       }
-      ["exit", code] => return u8(code.to_int() else panic("it's a number"))
+      ["exit", number] => return u8(number.to_int() else panic("it's a number"))
       else => panic("the instructions were garbled: {instructions}")
     }
 
     0
+  }
+
+  fn next_code(edit self) -> u8 {
+    if @codes.is_empty() { 0 } else { @codes.remove(0) }
   }
 }
 
@@ -47,7 +65,7 @@ fn db(program: Str) -> u8 {
   instructions = io.read_stdin() catch _ { return 2 }
   if program == "cat" {
     io.write_stdout(instructions) catch _ { return 2 }
-    return 0
+    return Database.next_code()
   }
 
   _ = tasks.sleep(1s)
@@ -1310,6 +1328,120 @@ test "whatever happens to the files, --ask-first runs just what was listed, and 
       synced = run_command(ask_first)
       steps = synced.stdout.lines().filter(line => not line.starts_with("in step"))
       expect synced.exit_code == 0 and steps.join("\n") == titles_in(listed.stdout).join("\n")
+    }
+  })
+}
+
+fn sync_with_retries(retries: Int, codes: List<u8>) -> CommandResult {
+  Database.codes = codes
+  run_command("sync --settle 0s --rolled-back 1 --retries {retries} cat")
+}
+
+fn write_users() {
+  write_file(
+    "migrations/1_users.sql",
+    sql("users", "CREATE TABLE users (id INT)", "DROP TABLE users"),
+  )
+}
+
+fn write_posts(columns: Str = "id INT") {
+  write_file(
+    "migrations/2_posts.sql",
+    sql("posts", "CREATE TABLE posts ({columns})", "DROP TABLE posts"),
+  )
+}
+
+const users_try = "apply 1_users.sql\nCREATE TABLE users (id INT);\n"
+const posts_try = "apply 2_posts.sql\nCREATE TABLE posts (id INT);\n"
+const posts_undo_try = "undo 2_posts.sql\nDROP TABLE posts;\n"
+
+fn retry_line(retry: Int, retries: Int) -> Text {
+  "retry {retry} of {retries}: the command exited with 1\n"
+}
+
+test "a step that was rolled back is retried until it succeeds" {
+  with_tool(() => {
+    write_users()
+    expect sync_with_retries(3, [1, 1, 0]) == CommandResult {
+      stdout: """
+        apply 1_users.sql
+        CREATE TABLE users (id INT);
+        retry 1 of 3: the command exited with 1
+        apply 1_users.sql
+        CREATE TABLE users (id INT);
+        retry 2 of 3: the command exited with 1
+        apply 1_users.sql
+        CREATE TABLE users (id INT);
+        in step: 1 script applied
+
+        """,
+    }
+  })
+}
+
+test "each apply and undo has its own retries, and ends as its last try did" {
+  with_tool(() => {
+    write_users()
+    write_posts()
+    expect sync_with_retries(2, [1, 1, 1, 0]) == CommandResult {
+      exit_code: 1,
+      stdout: users_try + retry_line(1, 2) + users_try + retry_line(2, 2) + users_try,
+      stderr: "instep: apply 1_users.sql changed nothing: the command exited with 1\n",
+    }
+
+    expect sync_with_retries(1, [1, 0, 1, 0]) == CommandResult {
+      stdout: users_try
+        + retry_line(1, 1)
+        + users_try
+        + posts_try
+        + retry_line(1, 1)
+        + posts_try
+        + "in step: 2 scripts applied\n",
+    }
+
+    write_posts("id INT, title TEXT")
+    expect sync_with_retries(100, [1, 0, 0]) == CommandResult {
+      stdout: posts_undo_try + retry_line(1, 100) + posts_undo_try + """
+        apply 2_posts.sql
+        CREATE TABLE posts (id INT, title TEXT);
+        in step: 2 scripts applied
+
+        """,
+    }
+
+    write_posts()
+    expect sync_with_retries(1, [1, 1, 0]) == CommandResult {
+      exit_code: 4,
+      stdout: posts_undo_try + retry_line(1, 1) + posts_undo_try + """
+        uncertain: undo 2_posts.sql: the command exited with 1
+          Look at the database, and finish or reverse the step by hand if it's half done.
+          For its instructions, run: instep show 2_posts.sql
+          If the database has the script's changes, run: instep resolve 2_posts.sql applied
+          If it has none of them, run: instep resolve 2_posts.sql undone
+
+        """,
+    }
+  })
+}
+
+test "there's no retry with 0, of a command that can't be started, or with a bad number" {
+  with_tool(() => {
+    write_users()
+    write_posts()
+    expect sync_with_retries(0, [0, 1, 0]) == CommandResult {
+      exit_code: 1,
+      stdout: users_try + posts_try,
+      stderr: "instep: apply 2_posts.sql changed nothing: the command exited with 1\n",
+    }
+
+    Exec.only_scripts = true
+    missing = run_command("sync --settle 0s --rolled-back 1 --retries 3 ./no-such-program")
+    expect missing.exit_code == 1 and missing.stdout == "apply 2_posts.sql\n"
+    expect missing.stderr.contains("changed nothing: can't run ./no-such-program")
+
+    for number in ["101", "-1", "1.5", "1s", "many"] {
+      refused = run_command("{each("sync", "watch")} --rolled-back 1 --retries {number} cat")
+      expect refused.exit_code == 2 and refused.stdout == "" and refused.stderr.contains("retries")
     }
   })
 }
