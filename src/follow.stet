@@ -6,6 +6,7 @@ import ./ledger { Damaged, Ledger, Uncertain }
 import ./output { say }
 import ./plan { Direction, Reason, Step }
 import ./privacy
+import ./script { Script }
 import ./watcher { Snapshot, Watcher }
 
 pub data Setup {
@@ -125,17 +126,30 @@ fn run_pass(setup: Setup, snapshot: Snapshot, edit watcher: Watcher) -> Outcome?
     }
   }
 
-  // It runs the plan's steps in order, and only reports success once it has run them all.
+  // It only runs the plan's first step that has yet to succeed, and only reports success once they
+  // all have.
   claim before command.run(_, _, step) {
-    last plan.steps returned planned and planned.get(command.run.calls.size) == step
+    last plan.steps returned planned and planned.get(success_count()) == step
   }
 
   claim if succeeds and result is some(:in_step(_)) {
-    (last plan.steps returned planned and command.run.calls.size == planned.size)
-      and every command.run returned ending { ending is :exited(0) }
+    last plan.steps returned planned and success_count() == planned.size
   }
 
-  // It looks for a change to the folder before each step, and after the last one.
+  // Without --retries, and in an approved plan, nothing runs after a failure, so no step runs
+  // twice.
+  claim before command.run(_, _, _) {
+    if setup.retries == 0 or is_approved_whole() { command.run.calls.size == success_count() }
+  }
+
+  // Each step is taken once, with no more retries than the user allows.
+  claim never uses command.run except [take_step]
+  claim before take_step(_, _, _, step, retries) {
+    (last plan.steps returned planned and planned.get(take_step.calls.size) == step)
+      and retries <= setup.retries
+  }
+
+  // It looks for a change to the folder before each try, and after the last one.
   claim before command.run(_, _, _) { is_folder_unchanged() }
   claim if succeeds and result is some(:in_step(_)) { is_folder_unchanged() }
 
@@ -164,6 +178,10 @@ fn run_pass(setup: Setup, snapshot: Snapshot, edit watcher: Watcher) -> Outcome?
   must_ask_first = setup.asks_first and plan.loses_data(planned) and not is_plan_approved
   for index, step in planned {
     invariant ledger.recorded() == plan.replayed(applied, planned[..index])
+    invariant success_count() == index and take_step.calls.size == index
+    invariant if setup.retries == 0 or is_plan_approved or index == 0 {
+      command.run.calls.size == index
+    }
 
     if is_interrupted(edit watcher) { return none }
 
@@ -213,10 +231,16 @@ spec fn is_harmless(planned: [Step]) -> Bool {
   every step in planned { not step.section().loses_data }
 }
 
-// Whether the watcher has been asked since the last step ended, and has found no change.
+// Whether the watcher has been asked since the last try ended, and has found no change.
 spec fn is_folder_unchanged() -> Bool {
   (last Watcher.has_changed returned false)
     and after command.run returned _ { Watcher.has_changed returned false }
+}
+
+spec fn success_count() -> Int { command.run.calls.count(call => call.result is :exited(0)) }
+
+spec fn was_rolled_back(ending: Ending, setup: Setup) -> Bool {
+  any code in setup.command.rollback_codes { ending == :exited(code) }
 }
 
 fn is_interrupted(edit watcher: Watcher) -> Bool { watcher.has_changed() or tasks.is_canceled() }
@@ -229,9 +253,40 @@ fn take_step(
   step: Step,
   retries: Retries,
 ) -> Outcome? {
+  // Only a try that was rolled back is followed by another, so not one that succeeded, may be half
+  // done or couldn't start.
+  claim command.run.calls.size <= retries + 1
+  claim before command.run(_, _, tried) {
+    tried == step and every command.run returned ending { was_rolled_back(ending, setup) }
+  }
+
+  // Between tries too, the ledger is only told what the last one certainly did.
+  claim before Ledger.conclude(_, presence) {
+    last command.run returned ending
+      and (ending is :exited(0) | :not_started(_) or was_rolled_back(ending, setup))
+      and (presence is :applied) == ((ending is :exited(0)) == (step.direction is :apply))
+  }
+
+  // The ledger ends up with what the step did, or as it was if the step did nothing.
+  claim if succeeds and result is none {
+    success_count() == 1 and ledger.recorded() == plan.after_step(old ledger.recorded(), step)
+  }
+
+  claim if succeeds and result is some(:not_done(_, _)) {
+    ledger.recorded() == old ledger.recorded()
+  }
+
   // A request to stop lets a try finish, since cutting it short would make the step uncertain.
   var failure = try tasks.uncanceled(forever, () => try_step(setup, edit ledger, step))
   for retry in 1..=retries {
+    invariant command.run.calls.size == retry and success_count() == 0
+    invariant last command.run returned ending and ending == failure.ending
+    invariant if was_rolled_back(failure.ending, setup) {
+      every command.run returned ending { was_rolled_back(ending, setup) }
+    }
+
+    invariant is_recorded(setup, step, failure, old ledger.recorded(), ledger.recorded())
+
     // After any other failure, the command can't be started or the step may be half done.
     code = rollback_code(failure.ending, setup.command.rollback_codes) else break
     if is_interrupted(edit watcher) { break }
@@ -249,12 +304,37 @@ fn take_step(
 // A try that didn't do its step. The ledger already has the outcome, in case it's the last.
 data Failure { ending: Ending, outcome: Outcome }
 
+// Whether a try left the ledger with what it did, or as it was if it did nothing.
+spec fn is_recorded(
+  setup: Setup,
+  step: Step,
+  failed: Failure?,
+  was: [Script],
+  now: [Script],
+) -> Bool {
+  match failed {
+    none => now == plan.after_step(was, step)
+    some(failure) => if failure.outcome is :not_done(_, _)
+        or was_rolled_back(failure.ending, setup) {
+      now == was
+    } else {
+      true
+    }
+  }
+}
+
 // Follows a try that was rolled back.
 fn try_again(setup: Setup, edit ledger: Ledger, step: Step) -> Failure? {
+  claim if succeeds {
+    is_recorded(setup, step, result, old ledger.recorded(), ledger.recorded())
+  }
+
   if not ledger.is_in_place() { fail watcher.Problem.state_removed }
 
   // A failed undo kept its mark through the wait, though its script is still applied.
   if step.direction is :undo { ledger.conclude(:applied) }
+  prove ledger.recorded() == old ledger.recorded()
+
   try_step(setup, edit ledger, step)
 }
 
@@ -273,13 +353,8 @@ fn try_step(setup: Setup, edit ledger: Ledger, step: Step) -> Failure? {
       and (presence is :applied) == ((verdict is :done) == (step.direction is :apply))
   }
 
-  // The ledger ends up with what the step did, or as it was if the step did nothing.
-  claim if succeeds and result is none {
-    ledger.recorded() == plan.after_step(old ledger.recorded(), step)
-  }
-
-  claim if succeeds and result?.outcome is some(:not_done(_, _)) {
-    ledger.recorded() == old ledger.recorded()
+  claim if succeeds {
+    is_recorded(setup, step, result, old ledger.recorded(), ledger.recorded())
   }
 
   say(step.title())
