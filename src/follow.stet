@@ -291,6 +291,9 @@ fn take_step(
     code = rollback_code(failure.ending, setup.command.rollback_codes) else break
     if is_interrupted(edit watcher) { break }
 
+    // A wake from before this pass would start another, and all the retries over again.
+    watcher.forget_wake()
+
     say("retry {retry} of {retries}: {exit_reason(code)}")
     _ = tasks.sleep(retry_delay)
     if is_interrupted(edit watcher) { break }

@@ -1497,6 +1497,19 @@ test "a watcher retries a step, and has all its retries again after a save" {
   })
 }
 
+test "a resolve that comes while the folder settles doesn't bring a second round of retries" {
+  with_tool(() => {
+    write_script("1", "a1")
+    Database.codes = [2, 1, 1, 1, 1]
+    _ = start_command("watch --settle 2s --rolled-back 1 --retries 2 db")
+    wait(10s)
+    write_script("1", "a2")
+    expect run_command("resolve 1.sql undone").exit_code == 0
+    wait(1m)
+    expect history() == "make a1 failed, make a2 failed, make a2 failed, make a2 failed"
+  })
+}
+
 test "a try that may be half done isn't repeated, even after one that was rolled back" {
   with_tool(() => {
     (step, instructions) = plan_either_direction()

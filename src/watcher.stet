@@ -185,6 +185,9 @@ pub fn Watcher.wait_for_news(edit self) {
   @is_woken = false
 }
 
+// Call this under the ledger's lock, when each `wake` so far is for a change that the ledger has.
+pub fn Watcher.forget_wake(edit self) { @is_woken = false }
+
 // Whether the last snapshot is out of date.
 pub fn Watcher.has_changed(edit self) -> Bool {
   claim if succeeds { result == @is_changed }
