@@ -71,7 +71,7 @@ type Action =
 data Following {
   settle: QuietTime = 500ms,        // how long the folder has to be unchanged
   rolled_back: List<RollbackCode>,  // an exit code that means it failed and changed nothing
-  retries: Retries = 0,             // how often to retry a step that's rolled back, up to 100
+  retries: Retries = 0,             // how many times to retry a step after a --rolled-back code
   ask_first: Bool,                  // if a plan loses data, pause before all of it
   program: cli.Setting,             // runs the instructions on its standard input
   arguments: cli.Rest,
