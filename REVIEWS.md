@@ -89,3 +89,83 @@ These follow from what README.md or NOTES.md says, but each could hurt a user. A
 6. **A script that's missing for longer than `--settle` is undone,** as in a stalled checkout, and
    unasked unless it's marked. Is 500 ms long enough as the default?
 7. **`--retries` without `--rolled-back` is accepted, and does nothing.** Should it be refused?
+
+## 2027-01-09, at 47c61c1
+A second look at the same code, where the first didn't look. Five more bugs, each seen in the built
+program. The first can lose a user's script, and the last two are small. Those above still stand.
+
+**Tried, and found right:** 600 signals and kills at random moments of a plan (none of the 450 signals
+left a step uncertain, and no kill left one unrecorded); two signals in a row, `timeout`, and Ctrl-Z;
+the command's arguments and environment; records and a pause that are cut short; linked folders, and
+links that are switched under a watcher; moving the project during a step; replacing instep's binary
+while it runs; the state and the watchers of two older versions (3e1822b and e7ac816); `show` fed back
+as the script, with thousands of Unicode table names; file times in 1901 and 2400; and 3,000 scripts of
+15 tables each, half of them edited (3 s to plan). Still no database server: Postgres doesn't run as
+root, and the review couldn't be another user.
+
+### Bugs
+**1. If instep makes a state folder that's also to hold the scripts, git ignores them, and a checkout
+can destroy one.** Start on a branch with no scripts yet, and so no migrations/, since git keeps no
+empty folder. Let the branch `theirs` have a migrations/1.sql.
+
+```sh
+instep watch --state migrations sh &
+sleep 1; printf -- '--! up\necho mine\n--! down\ntrue\n' > migrations/1.sql
+sleep 1; git status --short
+git checkout theirs
+```
+
+- Right: git lists the new script, and refuses to overwrite it. That's what happens if migrations/ was
+  there before instep started. Keeping the state among the scripts is allowed, and has a test.
+- Seen: git lists nothing, and the checkout replaces 1.sql with no warning. The watcher then undoes my
+  script and removes its record, so no copy of it is left anywhere.
+- It's the same with `--state db --scripts db/migrations` when there's no db/ yet. There, `git add -A`
+  added nothing, and git said "working tree clean", so the scripts would never reach the team.
+- NOTES.md says that a state folder that instep makes gets a .gitignore, but that's to hide the records.
+
+**2. A merge conflict is applied and saved if git's markers are longer than seven characters.**
+- Input: put `*.sql conflict-marker-size=10` in .gitattributes, and apply 1.sql. Merge a branch whose
+  edit of its `--! down` section conflicts with this one's. Then run
+  `instep sync --rolled-back 1 SQLITE`.
+- Right: "there's an unresolved merge conflict", and nothing runs (NOTES.md, and rule 7).
+- Seen: `undo 1.sql`, `apply 1.sql` and `in step`. The saved undo begins `<<<<<<<<<< HEAD`. Once the
+  conflict is settled, that undo fails with a syntax error, and has to be done and resolved by hand.
+
+**3. A linked scripts folder is refused if the link is inside the state folder.**
+- Input: `mkdir db; ln -s ../../shared/migrations db/migrations`, where that folder has a script. Then
+  `instep sync --state db --scripts db/migrations sh`.
+- Right: it's applied, as it is without `--state db`. Nothing rules out the link or that state folder.
+- Seen: exit code 1, `db/migrations: access is denied`, and a paragraph that tells the user to edit
+  package.stet. `plan` fails too, and so does `--state .` with a linked migrations/.
+
+**4. `show` doesn't print the script as it was.**
+- Input: apply a script that begins with `-- Ticket 42: run after hours` and
+  `--! tables Sales.Orders, "Order Items"`. Then `instep show 1.sql`.
+- Right: those two lines. README.md says that it prints a script "as it was when it was applied", and
+  that "all of it" is in the record. That matters to someone who's getting a vanished file back.
+- Seen: the comment is gone, and the tables are `--! tables items, order, orders`. Both sections are exact.
+
+**5. A scripts folder that becomes a looping link ends the watcher.**
+- Input: under a watcher, `mv migrations m; ln -s migrations migrations`, a usual slip with `ln`.
+- Right: it complains and carries on (NOTES.md), as it does if migrations is missing or is a file.
+- Seen: `migrations: the path or the operation is invalid`, and it exits with 1.
+
+### For the owner to decide
+These follow from what README.md or NOTES.md says, and aren't in the list above. All were seen.
+1. **The state isn't tied to a database or a scripts folder.** After a sync of dev.db, a sync of an empty
+   test.db says "in step". After an edit, a sync of other.db ran dev.db's unmarked undo there, and
+   dropped a table with its rows. A slip such as `--scripts db`, a folder with no scripts, undid every
+   unmarked script. Should instep ask when the command or the folder isn't the last one?
+2. **An editor's autosave runs half-written SQL.** Saving `DELETE FROM t`, and a second later
+   `DELETE FROM t WHERE a = 1;`, emptied the table and ended "in step". Should README.md warn of that?
+3. **README.md's SQLite command makes `PRAGMA foreign_keys=ON` do nothing,** since it's in a
+   transaction. A script with that and a `DELETE` skipped its `ON DELETE CASCADE`, left an orphan row,
+   and was "in step". Plain `sqlite3` removes the row. Should README.md warn of that too?
+4. **A step's approval can wait for any time, and outlive its reason.** Approve the undo of a vanished
+   script with no watcher running, and put the file back, so that `plan` says `nothing to do`. After
+   a later edit of that script, the next `sync` ran the marked undo with no pause. Should it expire?
+5. **Under `--ask-first`, `status` shows codes that `approve` refuses,** and neither it nor `plan` shows
+   the one that works. Should `status` show what's paused?
+6. **A command that starts a background process, or uses the terminal, makes its step uncertain.** A
+   wrapper's detached process is killed, though the step succeeded. So is a command that pipes to
+   `more`, or that only prints under `stty tostop`. Should README.md say so?
