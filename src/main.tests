@@ -273,6 +273,36 @@ test "nothing is undone while a script is malformed, or the folder is missing" {
   })
 }
 
+test "nothing runs while a merge conflict has long markers, though short ones may be SQL" {
+  with_tool(() => {
+    write_file("migrations/1.sql", "--! up\nCREATE TABLE s (a);\n--! down\nDROP TABLE s;\n")
+    write_file(
+      "migrations/2.sql",
+      """
+        --! up
+        CREATE TABLE t (a);
+        --! down
+        <<<<<<<<<< HEAD
+        DROP TABLE IF EXISTS t;
+        ==========
+        DROP TABLE main.t;
+        >>>>>>>>>> theirs
+
+        """,
+    )
+    expect run_command("sync --settle 0s cat") == CommandResult {
+      exit_code: 1,
+      stderr: "instep: 2.sql:4: there's an unresolved merge conflict\n",
+    }
+
+    up = "SELECT 1\n<< 4;\nSELECT '\n<<<<<< six\n', '<<<<<<<<<< inside a line';\n"
+    write_file("migrations/2.sql", "--! up\n{up}--! down\n-- nothing\n")
+    expect run_command("sync --settle 0s cat") == CommandResult {
+      stdout: "apply 1.sql\nCREATE TABLE s (a);\napply 2.sql\n{up}in step: 2 scripts applied\n",
+    }
+  })
+}
+
 test "nothing runs if a backup that's copied over the state leaves a script in it twice" {
   with_tool(() => {
     write_script("2", "a1")
