@@ -89,6 +89,29 @@ test "each mistake is refused, with its line" {
   expect mistake_in([0xff]) == "0 not_utf8"
 }
 
+type MarkerSize = Int where 1 <= it <= 300
+
+test "a line is a conflict just when it begins with seven or more `<` and a space" (
+  drawn: MarkerSize,
+) {
+  size = each(drawn, 6, 7, 8)
+  (before, after) = (each("", " ", "-- "), each(" HEAD", " ours\r", " ", "", "\tHEAD", "= "))
+  var lines: List<Text> = ["--! tables a", "--! up", "A", "--! down", "B"]
+  at = each(0..6)
+  lines.insert(at, before + "<".repeat(size) + after)
+
+  is_conflict = before == "" and size >= 7 and after.starts_with(" ")
+  is_stray = at < 2 and before != "-- "
+  expect mistake_in(lines.join("\n"))
+    == if is_conflict {
+      "{at + 1} merge_conflict"
+    } else if is_stray {
+      "{at + 1} outside_section"
+    } else {
+      "none"
+    }
+}
+
 test "damaged input is read or refused, and a mark for lost data isn't missed" (
   position: u16,
   new_byte: u8?,
