@@ -47,8 +47,8 @@ always holds, so the rule is kept and the step ends as it would without the opti
 - instep doesn't wait for git, but only for `--settle`.
 - Hidden files and what's in subfolders are ignored, so a script that's moved into one has vanished.
 - A script is malformed if it isn't a regular UTF-8 file (a link isn't, nor is a folder named x.sql),
-  has an unknown `--!` line or a merge conflict's `<<<<<<<` line, has anything but comments above
-  `--! up`, or has a missing or blank section. A section with nothing to do needs a comment.
+  has an unknown `--!` line or a merge conflict, has anything but comments above `--! up`, or has a
+  missing or blank section. A section with nothing to do needs a comment.
 - The folder isn't read while any program has a script open for writing. Linux can tell that for the
   user's own files on a local disk.
 - Where it can't, events decide: a script is open from a write that inotify reports until it's closed

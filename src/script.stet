@@ -109,7 +109,7 @@ pub fn parse(name: Str, contents: [u8]) -> Script {
 }
 
 fn Parser.add_line(edit self, line: Str, line_number: Int) {
-  if line.starts_with("<<<<<<< ") { fail Mistake.merge_conflict }
+  if begins_conflict(line) { fail Mistake.merge_conflict }
   if line.trim_start().strip_prefix("--!") is some(words) {
     @add_directive(parse_directive(words), line_number)
   } else if edit @down is some(draft) {
@@ -119,6 +119,12 @@ fn Parser.add_line(edit self, line: Str, line_number: Int) {
   } else if not (line.is_blank() or line.trim_start().starts_with("--")) {
     fail Mistake.outside_section
   }
+}
+
+// Git's conflict-marker-size can make a marker any length, but one below seven could be SQL.
+fn begins_conflict(line: Str) -> Bool {
+  marker_size = line.skip(0, "<")
+  marker_size >= 7 and line.get(marker_size) == ' '
 }
 
 fn Parser.add_directive(edit self, directive: Directive, line_number: Int) {
