@@ -31,6 +31,7 @@ always holds, so the rule is kept and the step ends as it would without the opti
 11. `plan` never changes anything.
 12. A step that has succeeded is never retried.
 13. No step is retried more than `--retries` times in a row.
+14. instep never hides a file of mine from git, and never offers git a copy of a script.
 
 ## Other rules
 - Any change to a script's instructions or tables is an edit, even to its spacing or line endings. A
@@ -106,7 +107,13 @@ always holds, so the rule is kept and the step ends as it would without the opti
   file of theirs private. If one can't be, as when it's another user's, that's an error and nothing runs.
 - A `pause.json` that an old instep left at the top of the state folder is left alone, since it could
   be the user's.
-- The command's input is the file `instructions` in the state folder, so that name isn't the user's.
+- As they start, `watch` and `sync` remove what the previous version left at the top of the state
+  folder: the file `instructions` and its drafts, and `watcher.lock`, `wake` and `.marker-N` if they're
+  empty files.
+- While a watcher of the previous version runs, `watch` and `sync` are refused, and `approve` and
+  `resolve` still wake it. That version's own commands don't notice a newer watcher.
 - A state folder that has two records of one script's name is damaged.
-- The records and the pause are in a subfolder with a .gitignore, so that git doesn't switch them along
-  with the scripts. The state folder itself only gets one if instep makes it.
+- In records/, these names are instep's: `.gitignore`, `.pause.json`, `.instep-*`, `.*.saving~`, and 6
+  to 10 digits before `.json`.
+- If records/ already has a .gitignore that lacks both instep's lines and `*`, or that has a `!` line
+  for anything but itself, it's refused as damaged and nothing runs.

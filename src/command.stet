@@ -2,7 +2,7 @@
 import cli
 import exec
 import io
-import ./ledger { Ledger }
+import ./ledger { Ledger, records_folder }
 import ./plan { Step }
 
 pub data UserCommand {
@@ -23,10 +23,9 @@ pub type Ending =
 // How long a process that the command leaves behind has to exit, before it's killed.
 const leftover_grace = 2s
 
-// The name doesn't end in .sql, since the state may be kept among the scripts.
-pub const input_name = "instructions"
+pub const input_name = ".instep-instructions"
 
-fn input_file(ledger: Ledger) -> Path { "{ledger.folder}/{input_name}" }
+fn input_file(ledger: Ledger) -> Path { "{records_folder(ledger.folder)}/{input_name}" }
 
 pub fn run(command: UserCommand, ledger: Ledger, step: Step) -> Ending {
   // The command is started at most once, and its input is the step's own section.

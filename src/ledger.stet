@@ -32,18 +32,7 @@ pub type Ledger { pub readonly folder: Path, pub readonly lock: io.Lock, entries
     every at in 0..later { @entries[at].number <= entry.number }
   }
 
-pub fn create_if_missing(folder: Path) {
-  // A folder that's already there may hold the user's own files.
-  if not io.exists(folder) { make_ignored_folder(folder) }
-
-  // If git tracked the records, switching branches would replace them along with the scripts.
-  make_ignored_folder(records_folder(folder))
-}
-
-fn make_ignored_folder(folder: Path) {
-  io.make_folders(folder)
-  if not io.exists("{folder}/.gitignore") { io.save("{folder}/.gitignore", "*\n") }
-}
+pub fn create_if_missing(folder: Path) { io.make_folders(records_folder(folder)) }
 
 pub fn Ledger.open(folder: Path, wait: Duration) -> Ledger {
   // The records are only listed under the lock, and once they're durable.
@@ -74,7 +63,7 @@ pub fn Ledger.open(folder: Path, wait: Duration) -> Ledger {
 
   var entries = List<Entry>()
   for name in io.list_names(records_folder(folder)) {
-    // Hidden files aren't records: the .gitignore, the pause, and what an interrupted save leaves.
+    // Hidden files, such as the pause or what an interrupted save leaves, aren't records.
     if not name.starts_with(".") { entries.push(read_entry(folder, name)) }
   }
 

@@ -85,10 +85,3 @@ test "a damaged or stray record is refused and not skipped" {
   io.save("state/records/{name}", contents)
   expect reopened() fails Damaged { .. }
 }
-
-test "git is told to ignore a new folder, but not one that was already there" {
-  io.make_folders("project")
-  create_if_missing("project")
-  create_if_missing("state")
-  expect io.exists("state/.gitignore") and not io.exists("project/.gitignore")
-}

@@ -345,7 +345,7 @@ test "a step's input is private even if the last one was made readable meanwhile
     write_script("1", "a1")
     _ = start_command("watch db")
     wait(5s)
-    set_mode(".instep/instructions", 0o644)
+    set_mode(".instep/records/.instep-instructions", 0o644)
     write_script("2", "a2")
     wait(5s)
     expect history() == "make a1, make a2" and copies().all(path => mode_of(path) == 0o600)
@@ -940,7 +940,7 @@ test "a second watcher is refused, and a watcher stops if its state is removed" 
     wait(5s)
     expect run_command("{each("watch", "sync")} db").stderr.contains("already following")
     remove_file(".instep/records/000001.json")
-    remove_file(".instep/watcher.lock")
+    remove_file(".instep/records/.instep-lock")
     expect watching.wait_for_exit(5s) == 1 and history() == "make a1"
   })
 }

@@ -10,17 +10,7 @@ import ./ledger { record_number, records_folder }
 // Covers what an earlier version left readable, including the temporary file of a save that a crash
 // cut short. Any other file may be the user's own.
 pub fn protect_copies(state: Path) {
-  make_private(state, name => {
-    name == input_name or (name.starts_with(".{input_name}.") and is_unfinished(name))
-  })
-
-  make_private(records_folder(state), name => {
-    record_number(name) is not none or name == pause_name or is_unfinished(name)
-  })
-}
-
-fn make_private(path: Path, is_copy: fn(Str) -> Bool) {
-  folder = io.Folder.open_to_edit(path)
+  folder = io.Folder.open_to_edit(records_folder(state))
   for name in folder.list_names() {
     if not is_copy(name) { continue }
 
@@ -29,4 +19,8 @@ fn make_private(path: Path, is_copy: fn(Str) -> Bool) {
     if found.kind is not :file or (found.mode & 0o077) == 0 { continue }
     file_details.set_metadata(folder, name, mode: 0o600) catch io.Error { reason: :missing, .. } {}
   }
+}
+
+fn is_copy(name: Str) -> Bool {
+  record_number(name) is not none or name == pause_name or name == input_name or is_unfinished(name)
 }

@@ -3,20 +3,26 @@
 // inotify reports a change at once, and says when a file that was written to is closed. The folder
 // is also listed regularly, for what inotify misses: a folder that comes back after it was removed,
 // a path that now leads somewhere else, or a change made from another machine.
+import file_details
 import io
 import system
 import tasks
 import unix { Change, Watch }
 import ./folder
+import ./ledger { records_folder }
 import ./open_files { OpenFiles }
 import ./output { say }
+import ./previous
 import ./script { Malformed, Script }
 
 const listing_interval = 1s
 
-// Two files in the state folder. A watcher locks the first, and wakes when the second is saved.
-const lock_name = "watcher.lock"
-const wake_name = "wake"
+// How long to wait for another watcher that may be on its way out.
+pub const exit_wait = 1s
+
+// Two files among the records. A watcher locks the first, and wakes when the second is saved.
+const lock_name = ".instep-lock"
+const wake_name = ".instep-wake"
 
 pub table Problem | message: Str {
   already_running | "another instep is already following this database"
@@ -28,11 +34,11 @@ pub type Snapshot = scripts(List<Script>) | unreadable(Text)
 
 pub type Watcher {
   scripts: Path,
-  state: Path,
+  records: Path,
   quiet_time: Duration,
   inotify: unix.Watcher,
   lock: io.Lock,
-  state_watch: Int,
+  records_watch: Int,
   scripts_watch: Int? = none,
   listing: List<(Text, io.Stat)>? = none,  // This is none if the folder can't be listed.
   listed_at: MonotonicTime,
@@ -50,12 +56,16 @@ pub type Watcher {
 
 // Has a running watcher look at the ledger again. Call it under the ledger's lock and before the
 // change, so that a crash can't come between the change and the news of it.
-pub fn wake(state: Path) { io.save("{state}/{wake_name}", "", durable: false) }
+pub fn wake(state: Path) {
+  io.save("{records_folder(state)}/{wake_name}", "", durable: false)
+  previous.wake_watcher(state)
+}
 
 pub fn Watcher.new(scripts: Path, state: Path, quiet_time: Duration) -> Watcher {
-  // Two watchers on different folders would keep undoing each other's work. The wait is for one
-  // that's on its way out.
-  lock = io.lock("{state}/{lock_name}", 1s) catch io.Error { reason: :busy, .. } {
+  records = records_folder(state)
+
+  // Two watchers on different folders would keep undoing each other's work.
+  lock = io.lock("{records}/{lock_name}", exit_wait) catch io.Error { reason: :busy, .. } {
     fail Problem.already_running
   }
 
@@ -64,19 +74,19 @@ pub fn Watcher.new(scripts: Path, state: Path, quiet_time: Duration) -> Watcher 
     :failed(reason) => fail io.error(scripts, reason)
   }
 
-  state_watch = match Watch.add(inotify, state) {
+  records_watch = match Watch.add(inotify, records) {
     :ok(id) => id
-    :failed(reason) => fail io.error(state, reason)
+    :failed(reason) => fail io.error(records, reason)
   }
 
   now = Clock.monotonic()
   var watcher = Watcher {
     scripts,
-    state,
+    records,
     quiet_time,
     inotify,
     lock,
-    state_watch,
+    records_watch,
     listed_at: now,
     changed_at: now,
   }
@@ -205,12 +215,15 @@ pub fn Watcher.has_changed(edit self) -> Bool {
 // looks. So this puts an event of its own at the end of the queue, and reads until that comes out.
 fn Watcher.read_up_to_now(edit self) {
   @marker_count += 1
-  name = ".marker-{@marker_count}"
-  _ = io.open_to_write("{@state}/{name}", durable: false) catch io.Error { reason: :missing, .. } {
+  name = ".instep-marker-{@marker_count}"
+  _ = io.open_to_write(
+    "{@records}/{name}",
+    durable: false,
+  ) catch io.Error { reason: :missing, .. } {
     fail Problem.state_removed
   }
 
-  io.remove("{@state}/{name}", durable: false)
+  io.remove("{@records}/{name}", durable: false)
   @awaited_marker = name
 
   // If the marker doesn't come, the listing that falls due meanwhile has to do.
@@ -252,10 +265,17 @@ fn Watcher.poll(edit self, wait: Duration) {
     :malformed => fail io.error(@scripts, :other)
   }
 
+  if not @is_lock_in_place() { fail Problem.state_removed }
   for change in changes { @handle(change) }
   if @changed_at > @listed_at or Clock.monotonic() - @listed_at >= listing_interval {
     @list_folder()
   }
+}
+
+// No event says that a folder above the records was moved.
+fn Watcher.is_lock_in_place(self) -> Bool {
+  found = file_details.metadata("{@records}/{lock_name}", true) else return false
+  found.is_same_file(file_details.metadata_of(@lock.file))
 }
 
 // Whether an event means that the scripts may have changed.
@@ -278,12 +298,9 @@ fn Watcher.handle(edit self, change: Change) {
   }
 
   name = system.decode_file_name(change.name)
-  if change.id == @state_watch {
+  if change.id == @records_watch {
     if name == wake_name { @is_woken = true }
     if @awaited_marker == name { @awaited_marker = none }
-    if change.kind is :watch_ended or (name == lock_name and change.kind is :removed) {
-      fail Problem.state_removed
-    }
   }
 
   // The open files are kept, though a closing may have been lost too. It's better to wait for a

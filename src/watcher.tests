@@ -1,4 +1,3 @@
-import file_details
 import system { Disks, FakeDisk, FakeStdout }
 import unix { FakeWatch }
 
@@ -21,7 +20,7 @@ fn Watcher.settled(edit self) -> Text {
 // Returns a watcher that has already read 1.sql and 2.sql.
 fn start() -> Watcher {
   io.make_folders("scripts")
-  io.make_folders("state")
+  io.make_folders("state/records")
   for name in ["1.sql", "2.sql"] { write_script(name, "old") }
   var watcher = Watcher("scripts", "state", 500ms)
   expect watcher.settled() == "old old" and not watcher.has_changed()
@@ -106,10 +105,10 @@ test "other files don't count as a change" {
 test "a change is noticed at once, even if it isn't in the first read or the task is canceled" {
   var watcher = start()
   io.remove("scripts/2.sql")
-  other = Change { id: watcher.state_watch, kind: :written, name: copy "instructions".bytes }
+  other = Change { id: watcher.records_watch, kind: :written, name: copy "000001.json".bytes }
   for _ in 0..each(0, 3) { Watch.read.answer_next(each(:ok([other]), :timed_out)) }
   expect tasks.limit_waits(each(0s, 1m), () => watcher.has_changed())
-  expect io.list_names("state") == ["watcher.lock"]
+  expect io.list_names("state/records") == [lock_name]
 }
 
 type Edit = rewrite | remove | add | rewrite_keeping_time | replace_folder_above
@@ -118,7 +117,7 @@ test "any change is noticed before the next step, however long the last took" (
   change: Edit,
   other_events: u8,
 ) {
-  io.make_folders("state")
+  io.make_folders("state/records")
   for above in ["db", "next"] { io.make_folders("./{above}/scripts") }
   script: Path = "db/scripts/1.sql"
   io.save(script, text_of("old"))
@@ -141,7 +140,7 @@ test "any change is noticed before the next step, however long the last took" (
   }
 
   _ = tasks.sleep(each(0s, 5s))
-  other = Change { id: watcher.state_watch, kind: :written, name: copy "instructions".bytes }
+  other = Change { id: watcher.records_watch, kind: :written, name: copy "000001.json".bytes }
   for _ in 0..other_events { Watch.read.answer_next(:ok([other])) }
   expect watcher.has_changed()
 }
@@ -302,4 +301,16 @@ test "a folder that replaces the first is watched in its turn" {
   expect watcher.settled() == "waiting"
   _ = take file
   expect watcher.settled() == "new half"
+}
+
+test "a watcher stops once its state is removed, moved or replaced" {
+  var watcher = start()
+  folder: Path = if each(false, true) { "state" } else { "state/records" }
+  if each(false, true) { io.remove_tree(folder) } else { io.rename(folder, "previous") }
+  if each(false, true) {
+    io.make_folders("state/records")
+    io.save("state/records/{lock_name}", "")
+  }
+
+  expect tasks.limit_waits(2s, () => watcher.wait_for_news()) fails :state_removed
 }

@@ -1,5 +1,6 @@
 #!/usr/bin/env python3
 """Checks what git makes of the state folder of the built program, $PROGRAM."""
+import fcntl
 import os
 import shutil
 import subprocess
@@ -56,3 +57,19 @@ files = {
 assert sync("older", "--state db", files) == applied(
     "?? db/.gitignore\n?? db/notes.txt\n?? migrations/1.sql\n*.log\n"
 )
+
+# A watcher of the previous version keeps its files while it runs, and still hears of an approval.
+marked = script("true").replace("--! up", "--! up loses data")
+_, paused = sync("running", "--state db", {"migrations/1.sql": marked})
+with open("running/db/watcher.lock", "w") as lock:
+    fcntl.flock(lock, fcntl.LOCK_EX)
+    assert sync("running", "--state db", {"db/instructions": "true\n", "db/wake": ""}) == (1, "")
+    assert sorted(os.listdir("running/db")) == ["instructions", "records", "wake", "watcher.lock"]
+
+    # Removing that file is an event for its name.
+    approve = [os.environ["PROGRAM"], "--state", "db", "approve", paused.split()[-1]]
+    subprocess.run(approve, cwd="running", check=True)
+    assert not os.path.exists("running/db/wake")
+
+assert sync("running", "--state db", {}) == applied("")
+assert os.listdir("running/db") == ["records"]

@@ -26,8 +26,7 @@ for is_undo, removal, code in itertools.product(
     for folder in [".instep", "previous"]:
         shutil.rmtree(folder, ignore_errors=True)
 
-    # A second instep can't start while the first's watcher.lock is there.
-    reset = f'{removal}; rm -f .instep/watcher.lock; "$PROGRAM" sync --settle 0s sh; exit {code}'
+    reset = f'{removal}; "$PROGRAM" sync --settle 0s sh; exit {code}'
     up, down = ("true", reset) if is_undo else (reset, "true")
     Path("slow/slow.sql").write_text(f"--! up\n{up}\n--! down\n{down}\n")
     if is_undo:
