@@ -1630,6 +1630,34 @@ test "a resolve that comes while the folder settles doesn't bring a second round
   })
 }
 
+const failing_script = "--! up\nexit 1\n--! down\nexit 1\n"
+
+test "a save just before an approval gives a later step no more tries" {
+  with_tool(() => {
+    write_script("1", "a1", up: "up loses data")
+    write_file("migrations/2.sql", failing_script)
+    watching = start_command("watch --ask-first --rolled-back 1 --retries 2 db")
+    wait(5s)
+    write_file("migrations/2.sql", failing_script)
+    expect run_command(approval_in(watching.stdout())).exit_code == 0
+    wait(1m)
+    expect history() == "make a1, exit 1"
+  })
+}
+
+test "a save just before a resolve gives a later step no more tries" {
+  with_tool(() => {
+    write_file("migrations/1.sql", "--! up\nexit 2\n--! down\nexit 2\n")
+    write_file("migrations/2.sql", failing_script)
+    _ = start_command("watch --rolled-back 1 db")
+    wait(5s)
+    write_file("migrations/2.sql", failing_script)
+    expect run_command("resolve 1.sql applied").exit_code == 0
+    wait(1m)
+    expect history() == "exit 2, exit 1"
+  })
+}
+
 test "a try that may be half done isn't repeated, even after one that was rolled back" {
   with_tool(() => {
     (step, instructions) = plan_either_direction()
