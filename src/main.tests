@@ -9,8 +9,8 @@ import system
 import tasks
 import unix
 import server/scenarios {
-  CommandResult, kill, main_host, power_loss, read_file, remove_file, run_command, start_command,
-  wait, write_file,
+  CommandResult, HostProcess, kill, main_host, power_loss, read_file, remove_file, run_command,
+  start_command, wait, write_file,
 }
 
 port Database {
@@ -1655,6 +1655,55 @@ test "a save just before a resolve gives a later step no more tries" {
     expect run_command("resolve 1.sql applied").exit_code == 0
     wait(1m)
     expect history() == "exit 2, exit 1"
+  })
+}
+
+type HoldUp = step_pause | plan_pause | uncertain_step
+type Deed = save | answer | wait_briefly | wait_for_try
+
+fn try_count(watching: HostProcess) -> Int {
+  watching.stdout().lines().count(line => line == "apply 2.sql")
+}
+
+test "whatever the user does, a step only gets more tries for a save since its first" {
+  set_time_limit(120s)
+  with_tool(() => {
+    (hold_up, retries) = (each(HoldUp.all), each(0, 2))
+    write_script("1", "a1", up: title("up", hold_up is not :uncertain_step))
+    write_file("migrations/2.sql", failing_script)
+    if hold_up is :uncertain_step { Database.codes = [2] }
+    asking = if hold_up is :plan_pause { "--ask-first " } else { "" }
+    watching = start_command("watch {asking}--rolled-back 1 --retries {retries} db")
+    wait(5s)
+    answer = if hold_up is :uncertain_step {
+      "resolve 1.sql applied"
+    } else {
+      approval_in(watching.stdout())
+    }
+
+    // The tries that had begun when the user last saved.
+    var earlier_tries = 0, is_answered = false
+    for _ in 0..3 {
+      match each(Deed.all) {
+        :save => {
+          write_file("migrations/2.sql", failing_script)
+          earlier_tries = try_count(watching)
+        }
+        :answer => if run_command(answer).exit_code == 0 { is_answered = true }
+        :wait_briefly => wait(300ms)
+        :wait_for_try => wait(3s)
+      }
+    }
+
+    wait(20s)
+    later_tries = try_count(watching) - earlier_tries
+    expect later_tries <= retries + 1 and (later_tries > 0) == is_answered
+
+    // One more save earns exactly one more round.
+    write_file("migrations/2.sql", failing_script)
+    wait(20s)
+    expect try_count(watching) - earlier_tries - later_tries
+      == if is_answered { retries + 1 } else { 0 }
   })
 }
 
