@@ -32,6 +32,8 @@ always holds, so the rule is kept and the step ends as it would without the opti
 12. A step that has succeeded is never retried.
 13. No step is retried more than `--retries` times in a row.
 14. instep never hides a file of mine from git, and never offers git a copy of a script.
+15. Once a step has used up its tries, the watcher doesn't run it again until I've saved or removed a
+    script, approved or resolved since its first try began.
 
 ## Other rules
 - Any change to a script's instructions or tables is an edit, even to its spacing or line endings. A

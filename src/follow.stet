@@ -173,6 +173,8 @@ fn run_pass(setup: Setup, snapshot: Snapshot, edit watcher: Watcher) -> Outcome?
     fail damage
   }
 
+  // This pass acts on every answer so far, so none of them calls for another.
+  watcher.forget_wake()
   approved = approval.collect(ledger)
   if ledger.uncertain() is some(uncertain) { return :uncertain(uncertain) }
   wanted = match snapshot {
@@ -299,9 +301,6 @@ fn take_step(
     // After any other failure, the command can't be started or the step may be half done.
     code = rollback_code(failure.ending, setup.command.rollback_codes) else break
     if is_interrupted(edit watcher) { break }
-
-    // A wake from before this pass would start another, and all the retries over again.
-    watcher.forget_wake()
 
     say("retry {retry} of {retries}: {exit_reason(code)}")
     _ = tasks.sleep(retry_delay)

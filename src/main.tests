@@ -1695,7 +1695,9 @@ test "whatever the user does, a step only gets more tries for a save since its f
       }
     }
 
+    // A save between spending an approval and starting its step brings the pause back.
     wait(20s)
+    if watching.stdout().ends_with("{answer}\n") and history() == "" { is_answered = false }
     later_tries = try_count(watching) - earlier_tries
     expect later_tries <= retries + 1 and (later_tries > 0) == is_answered
 

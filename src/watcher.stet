@@ -20,7 +20,7 @@ const listing_interval = 1s
 // How long to wait for another watcher that may be on its way out.
 pub const exit_wait = 1s
 
-// Two files among the records. A watcher locks the first, and wakes when the second is saved.
+// Two files among the records. A watcher locks the first, and wakes while the second exists.
 const lock_name = ".instep-lock"
 const wake_name = ".instep-wake"
 
@@ -44,7 +44,6 @@ pub type Watcher {
   listed_at: MonotonicTime,
   changed_at: MonotonicTime,
   is_changed: Bool = true,  // since the last snapshot
-  is_woken: Bool = false,
   marker_count: Int = 0,
   awaited_marker: Text? = none,
   open_files: OpenFiles = OpenFiles(),
@@ -191,12 +190,13 @@ fn Watcher.is_open(self, name: Str) -> Bool {
 
 // Waits until a script changes, `wake` is called or the task is canceled.
 pub fn Watcher.wait_for_news(edit self) {
-  while not (@is_changed or @is_woken or tasks.is_canceled()) { @poll(listing_interval) }
-  @is_woken = false
+  while not (@is_changed or tasks.is_canceled() or io.exists("{@records}/{wake_name}")) {
+    @poll(listing_interval)
+  }
 }
 
 // Call this under the ledger's lock, when each `wake` so far is for a change that the ledger has.
-pub fn Watcher.forget_wake(edit self) { @is_woken = false }
+pub fn Watcher.forget_wake(self) { io.remove("{@records}/{wake_name}", durable: false) }
 
 // Whether the last snapshot is out of date.
 pub fn Watcher.has_changed(edit self) -> Bool {
@@ -298,10 +298,7 @@ fn Watcher.handle(edit self, change: Change) {
   }
 
   name = system.decode_file_name(change.name)
-  if change.id == @records_watch {
-    if name == wake_name { @is_woken = true }
-    if @awaited_marker == name { @awaited_marker = none }
-  }
+  if change.id == @records_watch and @awaited_marker == name { @awaited_marker = none }
 
   // The open files are kept, though a closing may have been lost too. It's better to wait for a
   // `touch` than to apply half of a script.
