@@ -88,14 +88,6 @@ test "a change that inotify misses is found by listing the folder" {
   }
 }
 
-test "lost events count as a change, and the quiet time starts again" {
-  var watcher = start()
-  Watch.emit(-1, :events_lost, false, 0, "")
-  lost_at = Clock.monotonic()
-  expect watcher.has_changed()
-  expect watcher.settled() == "old old" and Clock.monotonic() - lost_at >= 500ms
-}
-
 test "other files don't count as a change" {
   var watcher = start()
   for name in [".1.sql", "1.sql~", "notes"] { write_script(name, "other") }
@@ -111,38 +103,115 @@ test "a change is noticed at once, even if it isn't in the first read or the tas
   expect io.list_names("state/records") == [lock_name]
 }
 
-type Edit = rewrite | remove | add | rewrite_keeping_time | replace_folder_above
+type Edit =
+  | rewrite
+  | remove
+  | add
+  | rewrite_keeping_time
+  | save_unchanged
+  | touch
+  | replace_folder_above
 
-test "any change is noticed before the next step, however long the last took" (
-  change: Edit,
-  other_events: u8,
-) {
+// Returns a watcher that has already read db/scripts/1.sql.
+fn start_below() -> Watcher {
   io.make_folders("state/records")
   for above in ["db", "next"] { io.make_folders("./{above}/scripts") }
-  script: Path = "db/scripts/1.sql"
-  io.save(script, text_of("old"))
+  io.save("db/scripts/1.sql", text_of("old"))
   var watcher = Watcher("db/scripts", "state", 500ms)
   expect watcher.settled() == "old"
+  watcher
+}
 
+fn make_edit(change: Edit) {
+  script: Path = "db/scripts/1.sql"
+  modified = io.open(script).stat().modified
   match change {
     :rewrite => io.save(script, text_of("new"))
     :remove => io.remove(script)
     :add => io.save("db/scripts/2.sql", text_of("new"))
     :rewrite_keeping_time => {
-      modified = io.open(script).stat().modified
       io.open_to_write(script).write_at(0, text_of("new"))
       file_details.set_times(script, modified, modified)
+    }
+    :save_unchanged => io.open_to_write(script).write_at(0, text_of("old"))
+    :touch => {
+      later = io.open_to_write("other").stat().modified
+      file_details.set_times(script, later, later)
     }
     :replace_folder_above => {
       io.rename("db", "previous")
       io.rename("next", "db")
     }
   }
+}
 
+test "any change is noticed before the next step, however long the last took" (
+  change: Edit,
+  other_events: u8,
+) {
+  var watcher = start_below()
+  make_edit(change)
   _ = tasks.sleep(each(0s, 5s))
   other = Change { id: watcher.records_watch, kind: :written, name: copy "000001.json".bytes }
   for _ in 0..other_events { Watch.read.answer_next(:ok([other])) }
   expect watcher.has_changed()
+}
+
+fn Watcher.lose_events(self) {
+  while tasks.limit_waits(10ms, () => Watch.read(@inotify)) is :ok(_) {}
+  Watch.emit(-1, :events_lost, false, 0, "")
+}
+
+type Noise = write_among_scripts | write_in_state | rename | remove | lose_events | wait
+
+fn Watcher.make_noise(self, noise: Noise) {
+  match noise {
+    :write_among_scripts => io.open_to_write("db/scripts/dev.db").add("row")
+    :write_in_state => io.open_to_write("state/dev.db").add("row")
+    :rename => io.save("db/scripts/1.sql.bak", text_of("new"))
+    :remove => io.remove("db/scripts/dev.db")
+    :lose_events => @lose_events()
+    :wait => _ = tasks.sleep(2s)
+  }
+}
+
+test "whatever happens to other files and to the events, only a script's change counts" (
+  before: [Noise; 3],
+  after: [Noise; 3],
+) {
+  var watcher = start_below()
+  for noise in before { watcher.make_noise(noise) }
+  expect not watcher.has_changed()
+
+  change = each(Edit.all)
+  make_edit(change)
+  for noise in after {
+    if change is not :replace_folder_above { watcher.make_noise(noise) }
+  }
+
+  if each(false, true) { watcher.lose_events() }
+  noticed_at = Clock.monotonic()
+  expect watcher.has_changed()
+
+  // The quiet time starts again, and the change isn't counted twice.
+  expect watcher.settled() != "waiting" and Clock.monotonic() - noticed_at >= 500ms
+  watcher.lose_events()
+  expect not watcher.has_changed()
+}
+
+// Whether the wait ends within a minute.
+fn Watcher.hears_news(edit self) -> Bool {
+  began_at = Clock.monotonic()
+  tasks.limit_waits(1m, () => @wait_for_news())
+  Clock.monotonic() - began_at < 1m
+}
+
+test "lost events neither wake a watcher nor lose the user's answer" {
+  var watcher = start()
+  is_answered = each(false, true)
+  if is_answered { wake("state") }
+  watcher.lose_events()
+  expect watcher.hears_news() == is_answered
 }
 
 // Linux doesn't say whether another user's files are open, so inotify's events have to do.
@@ -278,10 +347,7 @@ test "however the events mislead, it waits just when a script is open" (
         _ = take watcher
         scene = Scene { watcher: Watcher("scripts", "state", 500ms), files }
       }
-      :lose_events => {
-        _ = tasks.limit_waits(1ms, () => Watch.read(scene.watcher.inotify))
-        Watch.emit(-1, :events_lost, false, 0, "")
-      }
+      :lose_events => scene.watcher.lose_events()
     }
   }
 
