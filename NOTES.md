@@ -58,10 +58,9 @@ always holds, so the rule is kept and the step ends as it would without the opti
   or `touch`ed, even through a rename in the folder. That leaves out writes from before the folder was
   watched or from another machine, and a file that's moved in from another folder, hard-linked or
   swapped while it's open. After lost events or a `touch -c -m`, a closed script may need a `touch`.
-- If inotify loses events, that counts as a change.
 - A change that inotify doesn't report, as from another machine, may take a second to be noticed, and
-  steps go on meanwhile. It's noticed before the database is said to be in step, unless it keeps the
-  file's size and time. A folder that's replaced is noticed before the next step.
+  steps go on meanwhile. It's noticed before the database is said to be in step, if it shows in a
+  listing. A folder that's replaced is noticed before the next step.
 - A change during a step lets the step finish, and the rest is planned again.
 - An undo pauses if its saved section is marked as losing data. Before any step, `watch` and `sync`
   add that mark if the folder marks the undo of a script with the same name, or with the same undo

@@ -2,7 +2,8 @@
 //
 // inotify reports a change at once, and says when a file that was written to is closed. The folder
 // is also listed regularly, for what inotify misses: a folder that comes back after it was removed,
-// a path that now leads somewhere else, or a change made from another machine.
+// a path that now leads somewhere else, a change made from another machine, or events that were
+// lost because writes to other files filled its queue.
 import file_details
 import io
 import system
@@ -32,6 +33,10 @@ pub table Problem | message: Str {
 // What the folder held once it had settled.
 pub type Snapshot = scripts(List<Script>) | unreadable(Text)
 
+// A script as a listing shows it. Linux moves `changed` on at every write or rename, and no program
+// can set it back.
+data Listed { name: Text, stat: io.Stat, changed: system.FileTime }
+
 pub type Watcher {
   scripts: Path,
   records: Path,
@@ -40,7 +45,7 @@ pub type Watcher {
   lock: io.Lock,
   records_watch: Int,
   scripts_watch: Int? = none,
-  listing: List<(Text, io.Stat)>? = none,  // This is none if the folder can't be listed.
+  listing: List<Listed>? = none,  // This is none if the folder can't be listed.
   listed_at: MonotonicTime,
   changed_at: MonotonicTime,
   is_changed: Bool = true,  // since the last snapshot
@@ -161,14 +166,14 @@ fn Watcher.unfinished_scripts(self) -> List<Text> {
   // Each listed script that's left out was found to be closed.
   claim if @listing is some(listing) {
     every entry in listing {
-      result.has(entry.0) or Watcher.is_open(name: entry.0) returned false
+      result.has(entry.name) or Watcher.is_open(name: entry.name) returned false
     }
   }
 
   listing = @listing else return []
   var unfinished = List<Text>()
   for entry in listing {
-    if @is_open(entry.0) { unfinished.push(entry.0) }
+    if @is_open(entry.name) { unfinished.push(entry.name) }
   }
 
   unfinished
@@ -247,12 +252,13 @@ fn take_snapshot(scripts: Path) -> Snapshot {
 }
 
 fn Watcher.poll(edit self, wait: Duration) {
-  // No event that calls for a new snapshot is passed over.
+  // No event that calls for a new snapshot is passed over, and a listing makes up for lost ones.
   claim if succeeds {
     after Watch.read(_) returned answer {
       if answer is :ok(changes) {
         every change in changes {
-          if is_news(change, old @scripts_watch) { @is_changed and Watcher.note_change called }
+          (if is_news(change, old @scripts_watch) { @is_changed and Watcher.note_change called })
+            and if change.kind is :events_lost { Watcher.list_folder returned _ }
         }
       }
     }
@@ -267,7 +273,13 @@ fn Watcher.poll(edit self, wait: Duration) {
 
   if not @is_lock_in_place() { fail Problem.state_removed }
   for change in changes { @handle(change) }
-  if @changed_at > @listed_at or Clock.monotonic() - @listed_at >= listing_interval {
+
+  // The open files are kept, though a closing may have been lost too. It's better to wait for a
+  // `touch` than to apply half of a script.
+  if changes.any(change => change.kind is :events_lost) {
+    @list_folder()
+    @awaited_marker = none  // It may be lost too, and the listing is newer.
+  } else if @changed_at > @listed_at or Clock.monotonic() - @listed_at >= listing_interval {
     @list_folder()
   }
 }
@@ -278,20 +290,18 @@ fn Watcher.is_lock_in_place(self) -> Bool {
   found.is_same_file(file_details.metadata_of(@lock.file))
 }
 
-// Whether an event means that the scripts may have changed.
+// Whether an event is about a script or the whole folder.
 spec fn is_news(change: Change, scripts_watch: Int?) -> Bool {
-  change.kind is :events_lost
-    or (scripts_watch == change.id
-      and (change.kind is :watch_ended
-        or folder.is_script_name(system.decode_file_name(change.name))))
+  scripts_watch == change.id
+    and (change.kind is :watch_ended or folder.is_script_name(system.decode_file_name(change.name)))
 }
 
 fn Watcher.handle(edit self, change: Change) {
-  claim if succeeds and is_news(change, @scripts_watch) {
-    @is_changed and Watcher.note_change called
-  }
+  // An event about any other file is no change.
+  claim @is_changed == (old @is_changed or is_news(change, @scripts_watch))
+  claim (Watcher.note_change called) == is_news(change, @scripts_watch)
 
-  claim if succeeds and @scripts_watch == change.id and change.kind is not :events_lost {
+  claim if @scripts_watch == change.id {
     last OpenFiles.note(_, noted, kind, move_id) returned _
       and noted == system.decode_file_name(change.name)
       and (kind, move_id) == (change.kind, change.move_id)
@@ -299,10 +309,6 @@ fn Watcher.handle(edit self, change: Change) {
 
   name = system.decode_file_name(change.name)
   if change.id == @records_watch and @awaited_marker == name { @awaited_marker = none }
-
-  // The open files are kept, though a closing may have been lost too. It's better to wait for a
-  // `touch` than to apply half of a script.
-  if change.kind is :events_lost { return @note_change() }
   if @scripts_watch != change.id { return }
 
   @open_files.note(name, change.kind, change.move_id)
@@ -324,11 +330,25 @@ pub fn Watcher.list_folder(edit self) {
 }
 
 // The failure isn't lost, since the next snapshot meets it too.
-fn list_scripts(scripts: Path) -> List<(Text, io.Stat)>? {
-  entries = io.list(scripts) catch _ { return none }
-  entries
-    .filter(entry => folder.is_script_name(entry.name))
-    .map(entry => (copy entry.name, entry.stat))
+fn list_scripts(scripts: Path) -> List<Listed>? {
+  opened = io.Folder.open_to_read(scripts) catch _ { return none }
+  names = opened.list_names() catch _ { return none }
+  var listing = List<Listed>()
+  for name in names {
+    if not folder.is_script_name(name) { continue }
+    found = (file_details.metadata_in(opened, name) catch _ { return none }) else continue
+    stat = io.Stat {
+      kind: found.kind,
+      size: found.size,
+      modified: found.modified,
+      device: found.device,
+      inode: found.inode,
+    }
+
+    listing.push(Listed { name, stat, changed: found.changed })
+  }
+
+  listing
 }
 
 // Adding a folder that's already watched gives the same id, so another id means another folder.
