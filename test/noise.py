@@ -53,6 +53,11 @@ start_project("failing", f"{NOISE}exit 1")
 printed = watch_until(1)
 assert printed.splitlines().count("apply 1.sql") == 1, printed
 
+# Nor is a script's mode a save, though a command may set it every time.
+start_project("chmod", "\nchmod -R u+w .; exit 1")
+printed = watch_until(1)
+assert printed.splitlines().count("apply 1.sql") == 1, printed
+
 start_project("retried", NOISE + "[ -e tried ] || { : > tried; exit 1; }")
 assert sync("--retries", "1") == (
     "apply 1.sql\nretry 1 of 1: the command exited with 1\napply 1.sql\nin step: 1 script applied\n"
