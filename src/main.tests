@@ -1709,6 +1709,69 @@ test "whatever the user does, a step only gets more tries for a save since its f
   })
 }
 
+table Handling   | is_save: Bool {
+  read           | false
+  open_to_write  | false
+  chmod          | false
+  link           | false
+  write_other    | false
+  rewrite        | true
+  copy_over      | true
+  touch          | true
+  move_and_back  | true
+  add_and_remove | true
+}
+
+fn handle_script(handling: Handling) {
+  script: Path = "migrations/2.sql"
+  modified = io.open(script).stat().modified
+  match handling {
+    :read => _ = io.read(script)
+    :open_to_write => _ = io.open_to_write(script)
+    :chmod => file_details.chmod(script, 0o640)
+    :link => {
+      io.remove("backup")
+      file_details.make_hard_link(script, "backup")
+    }
+    :write_other => io.save("migrations/notes", "mine")
+    :rewrite => io.save(script, failing_script)
+    :copy_over => {
+      io.open_to_write(script).write_at(0, failing_script)
+      file_details.set_times(script, modified, modified)
+    }
+    :touch => {
+      io.save("now", "")
+      now = io.open("now").stat().modified
+      file_details.set_times(script, now, now)
+    }
+    :move_and_back => {
+      io.rename(script, "aside")
+      io.rename("aside", script)
+    }
+    :add_and_remove => {
+      io.save("migrations/3.sql", failing_script)
+      io.remove("migrations/3.sql")
+    }
+  }
+}
+
+test "whatever is done to a failed script, just a save earns it more tries" {
+  set_time_limit(120s)
+  with_tool(() => {
+    write_file("migrations/2.sql", failing_script)
+    watching = start_command("watch --rolled-back 1 --retries 1 db")
+    wait(20s)
+    var expected = 2
+    for _ in 0..2 {
+      handling = each(Handling.all)
+      main_host().run_function(() => handle_script(handling) catch e { panic("{e}") })
+      wait(20s)
+      if handling.is_save { expected += 2 }
+      expect try_count(watching) == expected
+    }
+  })
+}
+
 test "a try that may be half done isn't repeated, even after one that was rolled back" {
   with_tool(() => {
     (step, instructions) = plan_either_direction()
