@@ -41,11 +41,20 @@ pub fn sync(setup: Setup) -> Outcome? {
 
 // Runs until the task is canceled.
 pub fn watch(setup: Setup, report: fn(Outcome)) {
+  // A step that failed and changed nothing is only planned again after a save.
+  claim before catch_up(_, _) {
+    after catch_up returned some(:not_done(_, _)) { Watcher.wait_for_save returned true }
+  }
+
   var watcher = start(setup)
   say("watching {setup.scripts.display()} (Ctrl-C stops after the current step, or twice at once)")
   while catch_up(setup, edit watcher) is some(outcome) {
     report(outcome)
-    watcher.wait_for_news()
+    if outcome is not :not_done(_, _) {
+      watcher.wait_for_news()
+    } else if not watcher.wait_for_save() {
+      return
+    }
   }
 }
 

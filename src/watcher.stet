@@ -49,10 +49,14 @@ pub type Watcher {
   listed_at: MonotonicTime,
   changed_at: MonotonicTime,
   is_changed: Bool = true,  // since the last snapshot
+  is_saved: Bool = false,   // whether that was more than, say, a new mode
   marker_count: Int = 0,
   awaited_marker: Text? = none,
   open_files: OpenFiles = OpenFiles(),
 }
+  // So if no change is found before a step's first try, no earlier save is left to earn it more.
+  claim if @is_saved { @is_changed }
+
   // A change is only forgotten by reading the folder again.
   claim every method except [settle, read_folder] {
     if old @is_changed { @is_changed }
@@ -157,6 +161,7 @@ fn Watcher.read_folder(edit self, now: ProofOnly<MonotonicTime>) -> Snapshot? {
   }
 
   @is_changed = false
+  @is_saved = false
   snapshot = take_snapshot(@scripts)
   @list_folder()
   if @has_changed() { none } else { snapshot }
@@ -198,6 +203,14 @@ pub fn Watcher.wait_for_news(edit self) {
   while not (@is_changed or tasks.is_canceled() or io.exists("{@records}/{wake_name}")) {
     @poll(listing_interval)
   }
+}
+
+// Waits until a script is saved or removed. Returns false if the task is canceled first.
+pub fn Watcher.wait_for_save(edit self) -> Bool {
+  claim if succeeds { result == @is_saved }
+
+  while not (@is_saved or tasks.is_canceled()) { @poll(listing_interval) }
+  @is_saved
 }
 
 // Call this under the ledger's lock, when each `wake` so far is for a change that the ledger has.
@@ -272,13 +285,21 @@ fn Watcher.poll(edit self, wait: Duration) {
   }
 
   if not @is_lock_in_place() { fail Problem.state_removed }
-  for change in changes { @handle(change) }
+  for done, change in changes {
+    invariant @scripts_watch == old @scripts_watch
+    invariant every at in 0..done {
+      if is_news(changes[at], @scripts_watch) { @is_changed and Watcher.note_change called }
+    }
+
+    @handle(change)
+  }
 
   // The open files are kept, though a closing may have been lost too. It's better to wait for a
   // `touch` than to apply half of a script.
   if changes.any(change => change.kind is :events_lost) {
     @list_folder()
-    @awaited_marker = none  // It may be lost too, and the listing is newer.
+    @awaited_marker = none   // It may be lost too, and the listing is newer.
+    @is_saved = @is_changed  // Only the events could tell a new mode from a `cp -p`.
   } else if @changed_at > @listed_at or Clock.monotonic() - @listed_at >= listing_interval {
     @list_folder()
   }
@@ -300,6 +321,7 @@ fn Watcher.handle(edit self, change: Change) {
   // An event about any other file is no change.
   claim @is_changed == (old @is_changed or is_news(change, @scripts_watch))
   claim (Watcher.note_change called) == is_news(change, @scripts_watch)
+  claim if not is_news(change, @scripts_watch) { @is_saved == old @is_saved }
 
   claim if @scripts_watch == change.id {
     last OpenFiles.note(_, noted, kind, move_id) returned _
@@ -312,7 +334,10 @@ fn Watcher.handle(edit self, change: Change) {
   if @scripts_watch != change.id { return }
 
   @open_files.note(name, change.kind, change.move_id)
-  if change.kind is :watch_ended or folder.is_script_name(name) { @note_change() }
+  if change.kind is :watch_ended or folder.is_script_name(name) {
+    @note_change()
+    if change.kind is not :metadata_changed | :closed_after_write { @is_saved = true }
+  }
 }
 
 // Looks for a change that inotify didn't report.
@@ -324,9 +349,18 @@ pub fn Watcher.list_folder(edit self) {
 
   @renew_watch()
   listing = list_scripts(@scripts)
-  if listing != @listing { @note_change() }
+  if listing != @listing {
+    @note_change()
+    if stats_of(listing) != stats_of(@listing) { @is_saved = true }
+  }
+
   @listing = listing
   @listed_at = Clock.monotonic()
+}
+
+// Leaves out `changed`, which a new mode or another hard link also moves.
+fn stats_of(listing: List<Listed>?) -> List<(Text, io.Stat)>? {
+  (try listing).map(entry => (copy entry.name, entry.stat))
 }
 
 // The failure isn't lost, since the next snapshot meets it too.
