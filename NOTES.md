@@ -1,15 +1,9 @@
 # Notes
 
 ## Open questions
-`--retries` was asked for whenever a step's command fails. In three cases that would break a rule that
-always holds, so the rule is kept and the step ends as it would without the option.
-- Should a failure without a `--rolled-back` code be retried? It isn't, since the step may be half done
-  (rule 4). So `--retries` does nothing without `--rolled-back`.
-- Should an approval cover the retries of a try that was rolled back? It doesn't, since it's good for
-  one run of each step (rules 3 and 10). So a step that loses data is never retried, and nor is any step
-  of an approved plan, even a harmless one.
-- Should the retries go on once a changed folder has settled, if the step is still called for? They
-  end at the change (rule 7), which leaves an undo for the user to resolve.
+- Should a file named `instructions` at the top of the state folder ever be taken for the user's? It
+  isn't: nothing tells it from the previous version's copy of a step, which git mustn't be offered
+  (rule 14). So the name is still reserved, and `watch` and `sync` remove the file.
 
 ## Rules that always hold
 1. My script is undone with the instructions that were saved when it was applied, whatever has
@@ -24,7 +18,7 @@ always holds, so the rule is kept and the step ends as it would without the opti
    marks, and those that share a table went in in the folder's order.
 6. A script that I didn't touch is left alone, unless it shares a table with one that has to move.
    Changing only marks never undoes or applies anything.
-7. Nothing runs while the folder is still changing, or while a script in it is malformed.
+7. Nothing runs while a script is still changing or is malformed.
 8. Other users can't read my scripts through the state folder.
 9. With `--ask-first`, no step of a plan that loses data runs until I've approved that very plan.
 10. A plan's approval allows only the steps that I was shown, in that order, once each.
@@ -34,6 +28,11 @@ always holds, so the rule is kept and the step ends as it would without the opti
 14. instep never hides a file of mine from git, and never offers git a copy of a script.
 15. Once a step has used up its tries, the watcher doesn't run it again until I've saved or removed a
     script, approved or resolved since its first try began.
+16. A failure without a `--rolled-back` code is never retried, so `--retries` does nothing alone.
+17. An approval never covers a retry. So a step that loses data is never retried, and nor is any step
+    of an approved plan, even a harmless one.
+18. A change to the scripts ends a step's retries for good, even if the step is still called for once
+    they've settled. That leaves an undo for me to resolve.
 
 ## Other rules
 - Any change to a script's instructions or tables is an edit, even to its spacing or line endings. A
@@ -89,8 +88,8 @@ always holds, so the rule is kept and the step ends as it would without the opti
   1 to 127.
 - With `--retries N`, an apply or an undo that exits with a `--rolled-back` code is run again after a
   second, up to N times, unless it ran on an approval. Each time that a step is planned, it has all N.
-- A signal or a change to the folder, during a try or a wait, ends the retries. The step then ends as
-  its last try did, so `sync` exits and doesn't plan again.
+- When a signal or a change to the folder ends the retries, during a try or a wait, the step ends as
+  its last try did. So `sync` exits, and a watcher only plans again if the change was a save.
 - A crash during the wait for a retry also leaves the step as its last try did: an apply has changed
   nothing, and an undo is uncertain.
 - Only the saved undo instructions are ever run, even if they're wrong. The user then undoes the

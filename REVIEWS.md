@@ -1,4 +1,6 @@
 # Reviews
+Since mended: the first review's bugs 1 to 4 and its gap 5, and the second's bugs 1 and 2. The owner
+has decided that the other findings need no change.
 
 ## 2027-01-09, at 875bfdc
 Four bugs, each seen in the built program. None undid a script with the wrong instructions, or ran a
