@@ -234,14 +234,12 @@ pub fn Watcher.has_changed(edit self) -> Bool {
 fn Watcher.read_up_to_now(edit self) {
   @marker_count += 1
   name = ".instep-marker-{@marker_count}"
-  _ = io.open_to_write(
-    "{@records}/{name}",
-    durable: false,
-  ) catch io.Error { reason: :missing, .. } {
+  marker: Path = "{@records}/{name}"
+  _ = io.open_to_write(marker, durable: false) catch io.Error { reason: :missing, .. } {
     fail Problem.state_removed
   }
 
-  io.remove("{@records}/{name}", durable: false)
+  io.remove(marker, durable: false)
   @awaited_marker = name
 
   // If the marker doesn't come, the listing that falls due meanwhile has to do.
@@ -286,7 +284,6 @@ fn Watcher.poll(edit self, wait: Duration) {
 
   if not @is_lock_in_place() { fail Problem.state_removed }
   for done, change in changes {
-    invariant @scripts_watch == old @scripts_watch
     invariant every at in 0..done {
       if is_news(changes[at], @scripts_watch) { @is_changed and Watcher.note_change called }
     }
