@@ -108,8 +108,8 @@
 - A `pause.json` that an old instep left at the top of the state folder is left alone, since it could
   be the user's.
 - As they start, `watch` and `sync` remove what the previous version left at the top of the state
-  folder: the file `instructions` and its drafts, and `watcher.lock`, `wake` and `.marker-N` if they're
-  empty files.
+  folder: the file `instructions` and its drafts, and an empty `watcher.lock` with any empty `wake` or
+  `.marker-N` beside it.
 - While a watcher of the previous version runs, `watch` and `sync` are refused, and `approve` and
   `resolve` still wake it. That version's own commands don't notice a newer watcher.
 - A state folder that has two records of one script's name is damaged.

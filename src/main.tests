@@ -285,6 +285,21 @@ test "git is offered nothing that the previous version left, and its .gitignore 
   })
 }
 
+test "a file that the previous version can't have left is kept, though it has the name of one" {
+  with_tool(() => {
+    write_file("migrations/README", "")
+    has_lock = each(false, true)
+    if has_lock { write_file("db/watcher.lock", "") }
+    own: List<Text> = ["db/.marker-1", "db/wake"]
+    for path in own {
+      write_file(path, if has_lock { "mine" } else { "" })
+    }
+
+    expect run_command("--state db sync db").exit_code == 0
+    expect offered_to_git() == own + ["migrations/README"]
+  })
+}
+
 // Every file outside the folder of scripts that has any of their instructions, whatever its name.
 fn copies() -> List<Text> {
   main_host().edit_disk(disk => {
