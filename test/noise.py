@@ -53,7 +53,14 @@ start_project("failing", f"{NOISE}exit 1")
 printed = watch_until(1)
 assert printed.splitlines().count("apply 1.sql") == 1, printed
 
-# Nor is a script's mode a save, though a command may set it every time.
+# A save whose events are lost among them earns one more try, even if it keeps the size and time.
+for save in ["touch migrations/1.sql", "cp -p copy migrations/1.sql"]:
+    once = f"[ -e copy ] || {{ cp -p migrations/1.sql copy; {save}; }}"
+    start_project(save.split()[0], f"{NOISE}{once}; exit 1")
+    printed = watch_until(2)
+    assert printed.splitlines().count("apply 1.sql") == 2, printed
+
+# A script's mode isn't a save, though a command may set it every time.
 start_project("chmod", "\nchmod -R u+w .; exit 1")
 printed = watch_until(1)
 assert printed.splitlines().count("apply 1.sql") == 1, printed
