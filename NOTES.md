@@ -31,8 +31,8 @@
 16. A failure without a `--rolled-back` code is never retried, so `--retries` does nothing alone.
 17. An approval never covers a retry. So a step that loses data is never retried, and nor is any step
     of an approved plan, even a harmless one.
-18. A change to the scripts ends a step's retries for good, even if the step is still called for once
-    they've settled. That leaves an undo for me to resolve.
+18. A change to the scripts ends a step's retries. They don't resume once the scripts have settled,
+    even if the step is still called for, so an undo is left for me to resolve.
 
 ## Other rules
 - Any change to a script's instructions or tables is an edit, even to its spacing or line endings. A
