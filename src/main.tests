@@ -80,12 +80,46 @@ fn with_tool(scene: fn()) {
   scenarios.run(main, autostart: false, other_programs: db, scene)
 }
 
-fn script_text(change: Str, up: Str, down: Str) -> Text {
-  "--! tables {change[..1]}\n--! {up}\nmake {change}\n--! {down}\ndrop {change}\n"
+// A script as a user would write it. It doesn't use the program's Script, which the tests check.
+data ScriptFile {
+  tables: Text? = none,
+  up: Text,
+  down: Text,
+  is_up_marked: Bool = false,
+  is_down_marked: Bool = false,
 }
 
-fn write_script(name: Str, change: Str, up: Str = "up", down: Str = "down") {
-  write_file("migrations/{name}.sql", script_text(change, up, down))
+type Section = up | down
+
+fn ScriptFile.marked(self, section: Section) -> ScriptFile {
+  match section {
+    :up => ScriptFile { ..self, is_up_marked: true }
+    :down => ScriptFile { ..self, is_down_marked: true }
+  }
+}
+
+fn ScriptFile.text(self) -> Text {
+  header = if @tables is some(tables) { "--! tables {tables}\n" } else { "" }
+  up_mark = if @is_up_marked { " loses data" } else { "" }
+  down_mark = if @is_down_marked { " loses data" } else { "" }
+  "{header}--! up{up_mark}\n{@up}\n--! down{down_mark}\n{@down}\n"
+}
+
+// A script that has `db` make a change, such as a1.
+fn making(change: Str) -> ScriptFile {
+  ScriptFile { tables: change[..1], up: "make {change}", down: "drop {change}" }
+}
+
+// A script that has `db` fail.
+fn exiting(code: Int) -> ScriptFile { ScriptFile { up: "exit {code}", down: "exit {code}" } }
+
+// A script in SQL, for `cat` to print.
+fn creating(name: Str, columns: Str) -> ScriptFile {
+  ScriptFile { tables: name, up: "CREATE TABLE {name} ({columns});", down: "DROP TABLE {name};" }
+}
+
+fn write_script(name: Str, script: ScriptFile, folder: Str = "migrations") {
+  write_file("{folder}/{name}.sql", script.text())
 }
 
 fn history() -> Text { Database.history.join(", ") }
@@ -93,7 +127,7 @@ fn history() -> Text { Database.history.join(", ") }
 test "scripts are listed in order, and other files are left out" {
   with_tool(() => {
     for name in ["10.sql", "11.SQL", "9.sql", "09.sql", ".#9.sql", "9.sql~", "old/1.sql"] {
-      write_file("migrations/{name}", "--! up\nA\n--! down\nB\n")
+      write_file("migrations/{name}", making("a1").text())
     }
 
     expect run_command("status").stdout.replace("planned: apply ", "")
@@ -109,7 +143,7 @@ test "a version comes before those that extend it" {
     ]
 
     for name in names {
-      write_file("migrations/{name}.sql", "--! up\n-- nothing\n--! down\n-- nothing\n")
+      write_script(name, ScriptFile { up: "-- nothing", down: "-- nothing" })
     }
 
     expect run_command("status")
@@ -119,12 +153,12 @@ test "a version comes before those that extend it" {
 
 test "scripts that went in with a later version first are redone, with the usual pauses" {
   with_tool(() => {
-    write_script("V1.1__b", "a2", down: "down loses data")
+    write_script("V1.1__b", making("a2").marked(:down))
     expect run_command("sync db").exit_code == 0
 
     // The record of an earlier instep, which applied V1 afterward.
     expect Database.execute("make a1") == 0
-    write_script("V1__a", "a1")
+    write_script("V1__a", making("a1"))
     first = read_file(".instep/records/000001.json") else panic("it was applied")
     write_file(
       ".instep/records/000002.json",
@@ -150,10 +184,10 @@ test "a missing folder or a malformed script is an error" {
 
 test "edited and vanished scripts are undone with their originals, and others are spared" {
   with_tool(() => {
-    for name, change in ["a1", "b1", "a2", "c1"] { write_script("{name}", change) }
+    for name, change in ["a1", "b1", "a2", "c1"] { write_script("{name}", making(change)) }
     expect run_command("sync db").exit_code == 0
 
-    write_script("0", "a9")
+    write_script("0", making("a9"))
     remove_file("migrations/3.sql")
     expect run_command("status").stdout == """
       applied: 0.sql
@@ -176,7 +210,7 @@ test "edited and vanished scripts are undone with their originals, and others ar
 
 test "the state can be kept in the folder of scripts" {
   with_tool(() => {
-    write_script("1", "a1")
+    write_script("1", making("a1"))
     expect run_command("--state migrations status")
       == CommandResult { stdout: "planned: apply 1.sql\n" }
     expect run_command("--state migrations sync db").exit_code == 0 and history() == "make a1"
@@ -199,8 +233,8 @@ fn offered_to_git() -> List<Text> {
 test "whatever was there and whatever fails, git is offered the scripts and no copy of one" {
   set_time_limit(120s)
   with_tool(() => {
-    write_script("1", "a1")
-    write_script("2", "a2", up: "up loses data")
+    write_script("1", making("a1"))
+    write_script("2", making("a2").marked(:up))
     state = each(".instep", "migrations")
     _ = simulate(() => run_command("--state {state} sync db"))
 
@@ -238,8 +272,8 @@ test "wherever the state is, git is offered just the user's files, whenever they
     if each(false, true) { _ = run_command("{options} sync db") }
 
     write_file(own, "mine")
-    write_file("{scripts}/1.sql", script_text("a1", "up", "down"))
-    write_file("{scripts}/2.sql", script_text("a2", "up loses data", "down"))
+    write_script("1", making("a1"), scripts)
+    write_script("2", making("a2").marked(:up), scripts)
     all_own = [copy own, "{scripts}/1.sql", "{scripts}/2.sql"].sorted()
     var printed = ""
     for is_approving in [false, true, false] {
@@ -256,7 +290,7 @@ test "wherever the state is, git is offered just the user's files, whenever they
 
 test "a folder named records that's the user's own is refused, and left as it was" {
   with_tool(() => {
-    write_script("1", "a1")
+    write_script("1", making("a1"))
     own = "db/records/{each("20240101.json", "notes", ".gitignore")}"
     write_file(own, "*.log\n")
     expect run_command("--state db sync db").exit_code == 1 and history() == ""
@@ -326,12 +360,12 @@ test "whatever fails, no copy of a script is left for others to read" {
   set_time_limit(120s)
   with_tool(() => {
     main_host().edit_disk(disk => { disk.default_umask = 0 })
-    write_script("0", "c1")  // This one stays, so there's always a copy to find.
-    write_script("1", "a1", down: "down loses data")
+    write_script("0", making("c1"))  // This one stays, so there's always a copy to find.
+    write_script("1", making("a1").marked(:down))
     expect run_command("sync db").exit_code == 0
-    write_script("1", "a2", up: "up loses data")
+    write_script("1", making("a2").marked(:up))
     expect run_command(sync_until_paused()).exit_code == 0
-    write_script("2", "b1")
+    write_script("2", making("b1"))
     _ = simulate(() => run_command("sync db"))
     resolve_truthfully()
     expect not copies().is_empty() and copies().all(path => mode_of(path) == 0o600)
@@ -342,8 +376,8 @@ test "whatever copies an earlier instep left become private, even if there's not
   set_time_limit(120s)
   with_tool(() => {
     write_file(".instep/notes", "mine")
-    write_script("1", "a1")
-    write_script("2", "a2", up: "up loses data")
+    write_script("1", making("a1"))
+    write_script("2", making("a2").marked(:up))
 
     // A crash leaves a save's temporary file behind.
     _ = simulate(() => run_command("sync db"))
@@ -357,11 +391,11 @@ test "whatever copies an earlier instep left become private, even if there's not
 
 test "a step's input is private even if the last one was made readable meanwhile" {
   with_tool(() => {
-    write_script("1", "a1")
+    write_script("1", making("a1"))
     _ = start_command("watch db")
     wait(5s)
     set_mode(".instep/records/.instep-instructions", 0o644)
-    write_script("2", "a2")
+    write_script("2", making("a2"))
     wait(5s)
     expect history() == "make a1, make a2" and copies().all(path => mode_of(path) == 0o600)
   })
@@ -369,7 +403,7 @@ test "a step's input is private even if the last one was made readable meanwhile
 
 test "nothing is undone while a script is malformed, or the folder is missing" {
   with_tool(() => {
-    write_script("1", "a1")
+    write_script("1", making("a1"))
     expect run_command("sync db").exit_code == 0
     expect run_command("--scripts elsewhere sync db").exit_code == 1
     write_file("migrations/1.sql", "--! up\nmake a")
@@ -380,40 +414,34 @@ test "nothing is undone while a script is malformed, or the folder is missing" {
 
 test "nothing runs while a merge conflict has long markers, though short ones may be SQL" {
   with_tool(() => {
-    write_file("migrations/1.sql", "--! up\nCREATE TABLE s (a);\n--! down\nDROP TABLE s;\n")
-    write_file(
-      "migrations/2.sql",
+    write_script("1", ScriptFile { up: "CREATE TABLE s (a);", down: "DROP TABLE s;" })
+    conflict = """
+      <<<<<<<<<< HEAD
+      DROP TABLE IF EXISTS t;
+      ==========
+      DROP TABLE main.t;
+      >>>>>>>>>> theirs
       """
-        --! up
-        CREATE TABLE t (a);
-        --! down
-        <<<<<<<<<< HEAD
-        DROP TABLE IF EXISTS t;
-        ==========
-        DROP TABLE main.t;
-        >>>>>>>>>> theirs
-
-        """,
-    )
+    write_script("2", ScriptFile { up: "CREATE TABLE t (a);", down: conflict })
     expect run_command("sync --settle 0s cat") == CommandResult {
       exit_code: 1,
       stderr: "instep: 2.sql:4: there's an unresolved merge conflict\n",
     }
 
-    up = "SELECT 1\n<< 4;\nSELECT '\n<<<<<< six\n', '<<<<<<<<<< inside a line';\n"
-    write_file("migrations/2.sql", "--! up\n{up}--! down\n-- nothing\n")
+    up = "SELECT 1\n<< 4;\nSELECT '\n<<<<<< six\n', '<<<<<<<<<< inside a line';"
+    write_script("2", ScriptFile { up, down: "-- nothing" })
     expect run_command("sync --settle 0s cat") == CommandResult {
-      stdout: "apply 1.sql\nCREATE TABLE s (a);\napply 2.sql\n{up}in step: 2 scripts applied\n",
+      stdout: "apply 1.sql\nCREATE TABLE s (a);\napply 2.sql\n{up}\nin step: 2 scripts applied\n",
     }
   })
 }
 
 test "nothing runs if a backup that's copied over the state leaves a script in it twice" {
   with_tool(() => {
-    write_script("2", "a1")
+    write_script("2", making("a1"))
     expect run_command("sync db").exit_code == 0
     backup = read_file(".instep/records/000001.json") else panic("it was applied")
-    write_script("1", "a0")
+    write_script("1", making("a0"))
     expect run_command("sync db").exit_code == 0
 
     write_file(".instep/records/000001.json", backup)
@@ -426,23 +454,23 @@ test "nothing runs if a backup that's copied over the state leaves a script in i
 
 test "a script isn't undone beneath one that names its table in a way that can't be read" {
   with_tool(() => {
-    write_script("1", "a1")
+    write_script("1", making("a1"))
     expect run_command("sync db").exit_code == 0
     declared = each("b, a.", "(b, a)", "a(id)", "public.*")
-    write_file("migrations/2.sql", "--! tables {declared}\n--! up\nmake a2\n--! down\ndrop a2\n")
+    write_script("2", ScriptFile { ..making("a2"), tables: declared })
     expect run_command("sync db").stderr.starts_with("instep: 2.sql:1: expected only the names")
-    write_script("1", "a3")
+    write_script("1", making("a3"))
     expect run_command("sync db").exit_code == 1 and history() == "make a1"
   })
 }
 
 test "a step that fails is uncertain, and holds up all the others" {
   with_tool(() => {
-    write_file("migrations/1.sql", "--! up\nexit 7\n--! down\ndrop a1\n")
-    write_script("2", "b1")
+    write_script("1", exiting(7))
+    write_script("2", making("b1"))
     expect run_command("sync db").exit_code == 4
 
-    write_script("1", "a1")
+    write_script("1", making("a1"))
     again = run_command("sync db")
     expect again.exit_code == 4
     expect again.stdout.starts_with("uncertain: apply 1.sql: the command exited with 7\n")
@@ -452,14 +480,14 @@ test "a step that fails is uncertain, and holds up all the others" {
 
 test "a script that was rolled back is tried again, and any other failure is uncertain" {
   with_tool(() => {
-    write_file("migrations/1.sql", "--! up\nexit 3\n--! down\ndrop a1\n")
+    write_script("1", exiting(3))
     expect run_command("sync --rolled-back 3 db") == CommandResult {
       exit_code: 1,
       stdout: "apply 1.sql\n",
       stderr: "instep: apply 1.sql changed nothing: the command exited with 3\n",
     }
 
-    write_file("migrations/1.sql", "--! up\nexit 2\n--! down\ndrop a1\n")
+    write_script("1", exiting(2))
     expect run_command("sync --rolled-back 3 db").exit_code == 4
     expect run_command("sync --rolled-back {each(0, 137)} db").exit_code == 2
     expect history() == "exit 3, exit 2"
@@ -468,9 +496,9 @@ test "a script that was rolled back is tried again, and any other failure is unc
 
 test "saved undo instructions that are wrong can be got past by hand" {
   with_tool(() => {
-    write_file("migrations/1.sql", "--! up\nmake a1\n--! down\nexit 3\n")
+    write_script("1", ScriptFile { up: "make a1", down: "exit 3" })
     expect run_command("sync --rolled-back 3 db").exit_code == 0
-    write_script("1", "a1")
+    write_script("1", making("a1"))
     expect run_command("sync --rolled-back 3 db").exit_code == 4
 
     expect Database.execute("drop a1") == 0
@@ -494,9 +522,9 @@ fn sync_until_paused(command: Str = "sync db") -> Text {
 
 test "it pauses before each step that loses data, until that step is approved" {
   with_tool(() => {
-    write_script("1", "a1")
-    write_script("2", "a2", up: "up loses data")
-    write_script("3", "a3", up: "up loses data")
+    write_script("1", making("a1"))
+    write_script("2", making("a2").marked(:up))
+    write_script("3", making("a3").marked(:up))
     first = sync_until_paused()
     expect run_command("sync db").stdout
       == "paused: apply 2.sql loses data\n  | make a2\n  To go on, run: instep {first}\n"
@@ -517,10 +545,10 @@ test "it pauses before each step that loses data, until that step is approved" {
 test "an undo's saved mark still counts, and an approval is good for one run" {
   with_tool(() => {
     for round in 0..2 {
-      write_script("1", "a1", down: "down loses data")
+      write_script("1", making("a1").marked(:down))
       if round > 0 { expect run_command(sync_until_paused()).exit_code == 0 }
       expect run_command("sync db").exit_code == 0
-      write_script("1", "a2")
+      write_script("1", making("a2"))
       expect run_command(sync_until_paused()).exit_code == 0
       expect run_command("sync db").exit_code == 0
     }
@@ -531,14 +559,14 @@ test "an undo's saved mark still counts, and an approval is good for one run" {
 
 test "marking an applied script's undo as losing data doesn't run that undo unasked" {
   with_tool(() => {
-    write_script("1", "a1")
-    write_script("2", "b1")
+    write_script("1", making("a1"))
+    write_script("2", making("b1"))
     expect run_command("sync db").exit_code == 0
 
     // The script is edited or renamed at the same time. Its mark holds up no other script.
     (name, change) = each(("1", "a2"), ("01", "a1"))
     for gone in ["1", "2"] { remove_file("migrations/{gone}.sql") }
-    write_script(name, change, down: "down loses data")
+    write_script(name, making(change).marked(:down))
     status = run_command("status").stdout
     approve = sync_until_paused()
     expect history() == "make a1, make b1, drop b1"
@@ -553,11 +581,11 @@ test "marking an applied script's undo as losing data doesn't run that undo unas
 
 test "a new mark costs no data, even if its file then vanishes" {
   with_tool(() => {
-    write_script("1", "a1")
-    write_script("2", "a2")
+    write_script("1", making("a1"))
+    write_script("2", making("a2"))
     expect run_command("sync db").exit_code == 0
 
-    write_script("1", "a1", down: "down loses data")
+    write_script("1", making("a1").marked(:down))
     expect run_command("sync db") == CommandResult { stdout: "in step: 2 scripts applied\n" }
     power_loss()
 
@@ -569,9 +597,9 @@ test "a new mark costs no data, even if its file then vanishes" {
 
 test "a mark that came later has the pause, the code and the saved script of one that was there" {
   with_tool(() => {
-    users = "--! tables users\n--! up\nCREATE TABLE users (id);\n--! down\nDROP TABLE users;\n"
-    posts = "--! tables posts, users\n--! up\nCREATE TABLE posts (id, user_id);\n--! down\nDROP TABLE posts;\n"
-    tags = "--! tables tags\n--! up\nCREATE TABLE tags (id);\n--! down\nDROP TABLE tags;\n"
+    users = creating("users", "id")
+    posts = ScriptFile { ..creating("posts", "id, user_id"), tables: "posts, users" }
+    tags = creating("tags", "id")
     in_step = CommandResult { stdout: "in step: 3 scripts applied\n" }
     paused = CommandResult {
       exit_code: 3,
@@ -583,9 +611,9 @@ test "a mark that came later has the pause, the code and the saved script of one
         """,
     }
 
-    write_file("migrations/1_users.sql", users)
-    write_file("migrations/2_posts.sql", posts)
-    write_file("migrations/3_tags.sql", tags)
+    write_script("1_users", users)
+    write_script("2_posts", posts)
+    write_script("3_tags", tags)
     expect run_command("sync --settle 0s cat").stdout == """
       apply 1_users.sql
       CREATE TABLE users (id);
@@ -597,18 +625,18 @@ test "a mark that came later has the pause, the code and the saved script of one
 
       """
 
-    write_file("migrations/1_users.sql", with_mark(users, "down"))
-    write_file("migrations/2_posts.sql", with_mark(posts, "up"))
+    write_script("1_users", users.marked(:down))
+    write_script("2_posts", posts.marked(:up))
     expect run_command("sync --settle 0s cat") == in_step
 
-    write_file("migrations/3_tags.sql", with_mark(tags, "down").replace("(id)", "(id, name)"))
+    write_script("3_tags", creating("tags", "id, name").marked(:down))
     expect run_command("sync --settle 0s cat") == paused
 
-    write_file("other/1_notes.sql", tags.replace("tags", "notes"))
+    write_script("1_notes", creating("notes", "id"), "other")
     expect run_command("--scripts other sync --settle 0s cat") == paused
 
-    write_file("migrations/1_users.sql", users)
-    write_file("migrations/3_tags.sql", tags)
+    write_script("1_users", users)
+    write_script("3_tags", tags)
     expect run_command("sync --settle 0s cat") == in_step
     expect run_command("--scripts other status").stdout == """
       applied: 1_users.sql
@@ -620,21 +648,17 @@ test "a mark that came later has the pause, the code and the saved script of one
       planned: apply 1_notes.sql
 
       """
-    expect run_command("show 1_users.sql") == CommandResult { stdout: with_mark(users, "down") }
+    expect run_command("show 1_users.sql") == CommandResult { stdout: users.marked(:down).text() }
   })
-}
-
-fn with_mark(script: Str, section: Str) -> Text {
-  script.replace("--! {section}\n", "--! {section} loses data\n")
 }
 
 test "a watcher saves a new mark, and status doesn't" {
   with_tool(() => {
-    write_script("1", "a1")
+    write_script("1", making("a1"))
     expect run_command("sync db").exit_code == 0
-    write_script("1", "a1", down: "down loses data")
+    write_script("1", making("a1").marked(:down))
     expect run_command("status").stdout == "applied: 1.sql\n"
-    expect run_command("show 1.sql").stdout == script_text("a1", "up", "down")
+    expect run_command("show 1.sql").stdout == making("a1").text()
 
     watching = start_command("watch db")
     wait(5s)
@@ -647,30 +671,25 @@ test "a watcher saves a new mark, and status doesn't" {
 test "whatever fails, no step runs before a new mark is saved" {
   set_time_limit(120s)
   with_tool(() => {
-    write_script("1", "a1")
-    write_script("2", "b1")
+    write_script("1", making("a1"))
+    write_script("2", making("b1"))
     expect run_command("sync db").exit_code == 0
 
-    write_script("1", "a1", down: "down loses data")
+    write_script("1", making("a1").marked(:down))
     remove_file("migrations/2.sql")
     _ = simulate(() => run_command("sync db"))
     power_loss()
     expect history() == "make a1, make b1"
-      or run_command("show 1.sql").stdout == script_text("a1", "up", "down loses data")
+      or run_command("show 1.sql").stdout == making("a1").marked(:down).text()
   })
 }
 
 // One of the forms that a script's file takes. Renaming it keeps its place and its instructions.
 data Variant { is_renamed: Bool, is_edited: Bool, is_up_marked: Bool, is_down_marked: Bool }
-data Model { change: Text, up: Text, down: Text }
 data Round { files: [Variant?; 2], approves: Bool }
 
-fn title(section: Str, is_marked: Bool) -> Text {
-  if is_marked { "{section} loses data" } else { "{section}" }
-}
-
-fn replace_folder(files: [Variant?]) -> Map<Text, Model> {
-  var written = Map<Text, Model>()
+fn replace_folder(files: [Variant?]) -> Map<Text, ScriptFile> {
+  var written = Map<Text, ScriptFile>()
   for slot, file in files {
     for name in ["{slot}", "0{slot}"] {
       if read_file("migrations/{name}.sql") is not none { remove_file("migrations/{name}.sql") }
@@ -678,14 +697,14 @@ fn replace_folder(files: [Variant?]) -> Map<Text, Model> {
 
     variant = file else continue
     name = if variant.is_renamed { "0{slot}" } else { "{slot}" }
-    model = Model {
-      change: if variant.is_edited { "a{slot}e" } else { "a{slot}" },
-      up: title("up", variant.is_up_marked),
-      down: title("down", variant.is_down_marked),
+    script = ScriptFile {
+      ..making(if variant.is_edited { "a{slot}e" } else { "a{slot}" }),
+      is_up_marked: variant.is_up_marked,
+      is_down_marked: variant.is_down_marked,
     }
 
-    write_script(name, model.change, model.up, model.down)
-    written["{name}.sql"] = model
+    write_script(name, script)
+    written["{name}.sql"] = script
   }
 
   written
@@ -697,25 +716,25 @@ test "whatever happens to the files, a mark guards its undo from then on, and ca
   set_time_limit(120s)
   with_tool(() => {
     write_file("migrations/README", "")
-    var saved = Map<Text, Model>()
+    var saved = Map<Text, ScriptFile>()
     for round in rounds {
       files = replace_folder(round.files)
       for name, file in files {
         for applied in saved.keys() {
-          is_covered = applied == name or saved[applied].change == file.change
-          if is_covered and file.down == "down loses data" { saved[applied].down = file.down }
+          is_covered = applied == name or saved[applied].down == file.down
+          if is_covered and file.is_down_marked { saved[applied].is_down_marked = true }
         }
       }
 
-      is_unchanged = files.size == saved.size
-        and files.all((name, file) => saved.get(name)?.change == file.change)
+      is_unchanged =
+        files.size == saved.size and files.all((name, file) => saved.get(name)?.up == file.up)
       var approved = ""
       loop {
         synced = run_command("sync db")
         if is_unchanged { expect synced.stdout.starts_with("in step") }
         for line in synced.stdout.lines() {
           if line.strip_prefix("undo ") is some(name) {
-            expect saved.swap_remove(name)?.down == "down" or line == approved
+            expect saved.swap_remove(name)?.is_down_marked == false or line == approved
           } else if line.strip_prefix("apply ") is some(name) {
             saved[name] = files[name]
           }
@@ -725,19 +744,17 @@ test "whatever happens to the files, a mark guards its undo from then on, and ca
         approved = run_command(approval_in(synced.stdout)).stdout.trim().trim_prefix("approved: ")
       }
 
-      for name, model in saved {
-        expect run_command("show {name}").stdout == script_text(model.change, model.up, model.down)
-      }
+      for name, model in saved { expect run_command("show {name}").stdout == model.text() }
     }
   })
 }
 
 test "an approval doesn't cover an edit of the step" {
   with_tool(() => {
-    write_script("1", "a1", up: "up loses data")
+    write_script("1", making("a1").marked(:up))
     approve = sync_until_paused()
     expect run_command(approve).exit_code == 0
-    write_script("1", "a2", up: "up loses data")
+    write_script("1", making("a2").marked(:up))
     expect sync_until_paused() != approve
     expect history() == ""
   })
@@ -745,14 +762,14 @@ test "an approval doesn't cover an edit of the step" {
 
 test "an approval lapses if the step isn't the next to run" {
   with_tool(() => {
-    write_script("2", "a1", up: "up loses data")
+    write_script("2", making("a1").marked(:up))
     expect run_command(sync_until_paused()).exit_code == 0
     if each(false, true) {
-      write_script("1", "b1")
+      write_script("1", making("b1"))
     } else {
       remove_file("migrations/2.sql")
       expect run_command("sync db").exit_code == 0
-      write_script("2", "a1", up: "up loses data")
+      write_script("2", making("a1").marked(:up))
     }
 
     _ = sync_until_paused()
@@ -762,7 +779,7 @@ test "an approval lapses if the step isn't the next to run" {
 
 test "the saved original can be shown after its file is gone" {
   with_tool(() => {
-    write_script("1", "a1")
+    write_script("1", making("a1"))
     expect run_command("sync db").exit_code == 0
     remove_file("migrations/1.sql")
     expect run_command("show 1.sql").stdout == "--! tables a\n--! up\nmake a1\n--! down\ndrop a1\n"
@@ -773,7 +790,7 @@ test "the saved original can be shown after its file is gone" {
 
 test "a step that a crash interrupts is uncertain until the user resolves it" {
   with_tool(() => {
-    write_script("1", "a1")
+    write_script("1", making("a1"))
     has_run = each(false, true)
     _ = start_command("sync db")
     wait(if has_run { 2s } else { 1s })
@@ -794,7 +811,7 @@ test "a step that a crash interrupts is uncertain until the user resolves it" {
 
 test "a step can't be resolved while it's running" {
   with_tool(() => {
-    for name in 0..4 { write_script("{name}", "a{name}") }
+    for name in 0..4 { write_script("{name}", making("a{name}")) }
     syncing = start_command("sync db")
     wait(1s)
     expect run_command("resolve 0.sql undone").stderr.contains("steps are running")
@@ -815,11 +832,11 @@ fn resolve_truthfully() {
 test "whatever fails during a switch of tasks, no step is repeated or lost" {
   set_time_limit(120s)
   with_tool(() => {
-    write_script("1", "a1")
-    write_script("2", "a2")
+    write_script("1", making("a1"))
+    write_script("2", making("a2"))
     expect run_command("sync db").exit_code == 0
 
-    write_script("1", "a3")
+    write_script("1", making("a3"))
     _ = simulate(() => run_command("sync db"))
     _ = run_command("sync db")
     resolve_truthfully()
@@ -831,7 +848,7 @@ test "whatever fails during a switch of tasks, no step is repeated or lost" {
 test "whatever fails, one approval never starts a step twice" {
   set_time_limit(120s)
   with_tool(() => {
-    write_file("migrations/1.sql", "--! up loses data\nexit 3\n--! down\ndrop a1\n")
+    write_script("1", exiting(3).marked(:up))
     expect run_command(sync_until_paused()).exit_code == 0
     _ = simulate(() => run_command("sync --rolled-back 3 db"))
     for _ in 0..2 {
@@ -845,11 +862,11 @@ test "whatever fails, one approval never starts a step twice" {
 
 test "nothing runs until the folder has settled" {
   with_tool(() => {
-    write_script("1", "a0")
+    write_script("1", making("a0"))
     syncing = start_command("sync --settle 3s db")
     for version in 1..=5 {
       wait(2s)
-      write_script("1", "a{version}")
+      write_script("1", making("a{version}"))
     }
 
     wait(2900ms)
@@ -862,11 +879,11 @@ test "nothing runs until the folder has settled" {
 
 test "a change during a step lets it finish, and replaces the rest of the plan" {
   with_tool(() => {
-    write_script("1", "a1")
-    write_script("2", "b1")
+    write_script("1", making("a1"))
+    write_script("2", making("b1"))
     syncing = start_command("sync db")
     wait(1s)
-    write_script("1", "a2")
+    write_script("1", making("a2"))
     remove_file("migrations/2.sql")
     expect syncing.wait_for_exit(1m) == 0 and history() == "make a1, drop a1, make a2"
   })
@@ -874,10 +891,10 @@ test "a change during a step lets it finish, and replaces the rest of the plan" 
 
 test "a change during the last step is followed before the database is said to be in step" {
   with_tool(() => {
-    write_script("1", "a1")
+    write_script("1", making("a1"))
     syncing = start_command("sync db")
     wait(1s)
-    write_script("2", "b1")
+    write_script("2", making("b1"))
     expect syncing.wait_for_exit(1m) == 0 and history() == "make a1, make b1"
     expect syncing.stdout() == "apply 1.sql\napply 2.sql\nin step: 2 scripts applied\n"
   })
@@ -887,11 +904,11 @@ test "a watcher follows edits, and carries on after a mistake or a pause" {
   with_tool(() => {
     watching = start_command("watch --rolled-back 3 db")
     wait(5s)
-    write_file("migrations/1.sql", "--! up\nexit 3\n--! down\ndrop a1\n")
+    write_script("1", exiting(3))
     wait(20s)
-    write_script("1", "a1", down: "down loses data")
+    write_script("1", making("a1").marked(:down))
     wait(5s)
-    write_script("1", "a2")
+    write_script("1", making("a2"))
     wait(20s)
     expect history() == "exit 3, make a1"
 
@@ -909,12 +926,12 @@ test "a watcher follows edits, and carries on after a mistake or a pause" {
 
 test "a pause ends by itself if the user switches back" {
   with_tool(() => {
-    write_script("1", "a1", down: "down loses data")
+    write_script("1", making("a1").marked(:down))
     watching = start_command("watch db")
     wait(5s)
     remove_file("migrations/1.sql")
     wait(5s)
-    write_script("1", "a1", down: "down loses data")
+    write_script("1", making("a1").marked(:down))
     wait(5s)
     expect run_command(approval_in(watching.stdout())).exit_code == 1
     expect watching.stdout().ends_with("in step: 1 script applied\n") and history() == "make a1"
@@ -923,10 +940,10 @@ test "a pause ends by itself if the user switches back" {
 
 test "a watcher goes on once an uncertain step is resolved" {
   with_tool(() => {
-    write_file("migrations/1.sql", "--! up\nexit 1\n--! down\ndrop a1\n")
+    write_script("1", exiting(1))
     _ = start_command("watch db")
     wait(5s)
-    write_script("1", "a1")
+    write_script("1", making("a1"))
     wait(20s)
     expect history() == "exit 1"
     expect run_command("resolve 1.sql undone").exit_code == 0
@@ -937,8 +954,8 @@ test "a watcher goes on once an uncertain step is resolved" {
 
 test "a signal lets the current step finish, and starts no other" {
   with_tool(() => {
-    write_script("1", "a1")
-    write_script("2", "a2")
+    write_script("1", making("a1"))
+    write_script("2", making("a2"))
     following = start_command("{each("watch", "sync")} db")
     wait(1s)
     (signal, exit_code) = each((unix.SignalKind.int, 130), (:term, 143), (:hup, 129))
@@ -950,7 +967,7 @@ test "a signal lets the current step finish, and starts no other" {
 
 test "a second watcher is refused, and a watcher stops if its state is removed" {
   with_tool(() => {
-    write_script("1", "a1")
+    write_script("1", making("a1"))
     watching = start_command("watch db")
     wait(5s)
     expect run_command("{each("watch", "sync")} db").stderr.contains("already following")
@@ -963,8 +980,8 @@ test "a second watcher is refused, and a watcher stops if its state is removed" 
 test "commands at the same time run an approved step once" {
   set_time_limit(120s)
   with_tool(() => {
-    write_script("1", "a1", up: "up loses data")
-    write_script("2", "a2")
+    write_script("1", making("a1").marked(:up))
+    write_script("2", making("a2"))
     approve = sync_until_paused()
     commands = [approve, "sync db", approve, "sync db", "resolve 1.sql undone", "status"]
     results = simulate(only: [], () => tasks.map(commands, command => run_command(command)))
@@ -974,9 +991,11 @@ test "commands at the same time run an approved step once" {
   })
 }
 
+// A script's place in the folder.
 type Slot = Int where 0 <= it <= 3
 type Table = a | b
-type Event = write(Slot, Table) | remove(Slot) | wait(Slot) | crash
+type WaitLength = Int where 0 <= it <= 3
+type Event = write(Slot, Table) | remove(Slot) | wait(WaitLength) | crash
 
 test "after any edits and crashes, a watcher ends with the folder's database" (
   events: [Event; 10],
@@ -989,7 +1008,7 @@ test "after any edits and crashes, a watcher ends with the folder's database" (
       match event {
         :write(slot, to) => {
           wanted[slot] = "{to.name}{index}"
-          write_script("{slot}", "{to.name}{index}")
+          write_script("{slot}", making("{to.name}{index}"))
         }
         :remove(slot) => if wanted[slot].take() is not none { remove_file("migrations/{slot}.sql") }
         :wait(length) => wait(900ms * (length * 2 + 1))
@@ -1012,17 +1031,17 @@ test "after any edits and crashes, a watcher ends with the folder's database" (
 
 test "plan gives each step its reason, and shows the instructions that lose data" {
   with_tool(() => {
-    write_script("1", "a1", down: "down loses data")
-    write_script("2", "a2")
+    write_script("1", making("a1").marked(:down))
+    write_script("2", making("a2"))
     expect run_command("plan")
       == CommandResult { stdout: "planned: apply 1.sql (new)\nplanned: apply 2.sql (new)\n" }
     expect run_command("sync db").exit_code == 0
 
-    write_script("2", "a2", up: "up loses data")
+    write_script("2", making("a2").marked(:up))
     expect run_command("plan") == CommandResult { stdout: "nothing to do\n" }
 
-    write_script("1", "a3")
-    write_script("2", "a2")
+    write_script("1", making("a3"))
+    write_script("2", making("a2"))
     expect run_command("plan") == CommandResult {
       exit_code: 3,
       stdout: """
@@ -1039,10 +1058,10 @@ test "plan gives each step its reason, and shows the instructions that lose data
 
 test "plan shows a mark that has yet to be saved" {
   with_tool(() => {
-    write_script("1", "a1")
+    write_script("1", making("a1"))
     expect run_command("sync db").exit_code == 0
     remove_file("migrations/1.sql")
-    write_script("2", "a1", down: "down loses data")
+    write_script("2", making("a1").marked(:down))
     expect run_command("plan") == CommandResult {
       exit_code: 3,
       stdout: "planned: undo 1.sql (vanished, loses data)\n  | drop a1\nplanned: apply 2.sql (new)\n",
@@ -1053,8 +1072,8 @@ test "plan shows a mark that has yet to be saved" {
 test "plan reports an error as status does, and an uncertain step as sync does" {
   with_tool(() => {
     expect run_command("plan").exit_code == 1 and run_command("plan") == run_command("status")
-    write_script("1", "a1")
-    write_file("migrations/2.sql", "--! up\nexit 7\n--! down\ndrop a2\n")
+    write_script("1", making("a1"))
+    write_script("2", exiting(7))
     expect run_command("--state other sync db").exit_code == 4
 
     write_file("migrations/3.sql", "malformed")
@@ -1074,45 +1093,55 @@ fn expect_plan_to_change_nothing() {
 
 test "plan makes no state folder, saves no mark, spends no approval and mends no mode" {
   with_tool(() => {
-    write_script("1", "a1")
-    write_script("2", "b1", up: "up loses data")
+    write_script("1", making("a1"))
+    write_script("2", making("b1").marked(:up))
     expect_plan_to_change_nothing()
 
     expect run_command(sync_until_paused()).exit_code == 0
-    write_script("1", "a1", down: "down loses data")
+    write_script("1", making("a1").marked(:down))
     set_mode(".instep/records/000001.json", 0o644)
     expect_plan_to_change_nothing()
     expect mode_of(".instep/records/000001.json") == 0o644
   })
 }
 
-fn sql(tables: Str, up: Str, down: Str) -> Text {
-  "--! tables {tables}\n--! up\n{up};\n--! down\n{down};\n"
-}
-
 test "a plan is shown whole, is asked for again when it grows, and then runs on one approval" {
   with_tool(() => {
-    users = with_mark(sql("users", "CREATE TABLE users (id)", "DROP TABLE users"), "down")
-    posts = with_mark(
-      sql(
-        "posts, users",
-        "CREATE TABLE posts (id, user_id)",
-        "DELETE FROM posts;\nDROP TABLE posts",
-      ),
-      "down",
-    )
-    tags = sql("tags", "CREATE TABLE tags (id)", "DROP TABLE tags")
-    label = sql("tags", "ALTER TABLE tags ADD label", "ALTER TABLE tags DROP label")
-    view = sql("posts, users", "CREATE VIEW feed AS SELECT * FROM users, posts", "DROP VIEW feed")
-    index = sql("tags", "CREATE INDEX by_id ON tags (id)", "DROP INDEX by_id")
-    for folder in ["migrations", "other"] {
-      write_file("{folder}/2_posts.sql", posts)
-      write_file("{folder}/3_tags.sql", tags)
-      write_file("{folder}/6_index.sql", index)
+    users = creating("users", "id").marked(:down)
+    edited_users = creating("users", "id, name").marked(:down)
+    posts = ScriptFile {
+      ..creating("posts", "id, user_id").marked(:down),
+      tables: "posts, users",
+      down: "DELETE FROM posts;\nDROP TABLE posts;",
     }
 
-    write_file("migrations/1_users.sql", users)
-    write_file("migrations/5_view.sql", view)
+    tags = creating("tags", "id")
+    label = ScriptFile {
+      tables: "tags",
+      up: "ALTER TABLE tags ADD label;",
+      down: "ALTER TABLE tags DROP label;",
+    }
+
+    view = ScriptFile {
+      tables: "posts, users",
+      up: "CREATE VIEW feed AS SELECT * FROM users, posts;",
+      down: "DROP VIEW feed;",
+    }
+
+    index = ScriptFile {
+      tables: "tags",
+      up: "CREATE INDEX by_id ON tags (id);",
+      down: "DROP INDEX by_id;",
+    }
+
+    for folder in ["migrations", "other"] {
+      write_script("2_posts", posts, folder)
+      write_script("3_tags", tags, folder)
+      write_script("6_index", index, folder)
+    }
+
+    write_script("1_users", users)
+    write_script("5_view", view)
     expect run_command("sync --ask-first --settle 0s cat") == CommandResult {
       stdout: """
         apply 1_users.sql
@@ -1130,7 +1159,7 @@ test "a plan is shown whole, is asked for again when it grows, and then runs on 
         """,
     }
 
-    write_file("migrations/1_users.sql", users.replace("(id)", "(id, name)"))
+    write_script("1_users", edited_users)
     expect run_command("sync --ask-first --settle 0s cat") == CommandResult {
       exit_code: 3,
       stdout: """
@@ -1150,7 +1179,7 @@ test "a plan is shown whole, is asked for again when it grows, and then runs on 
     }
 
     expect run_command("approve 3c2f45e7") == CommandResult { stdout: "approved: 6 steps\n" }
-    write_file("migrations/4_label.sql", label)
+    write_script("4_label", label)
     expect run_command("sync --ask-first --settle 0s cat") == CommandResult {
       exit_code: 3,
       stdout: """
@@ -1201,12 +1230,10 @@ test "a plan is shown whole, is asked for again when it grows, and then runs on 
 
     expect run_command("plan") == CommandResult { stdout: "nothing to do\n" }
 
-    write_file("other/1_users.sql", users.replace("(id)", "(id, name)"))
-    write_file("other/4_label.sql", with_mark(label, "down"))
-    write_file(
-      "other/3_wipe.sql",
-      "--! tables tags\n--! up loses data\nDELETE FROM tags;\n--! down\n-- nothing\n",
-    )
+    write_script("1_users", edited_users, "other")
+    write_script("4_label", label.marked(:down), "other")
+    wipe = ScriptFile { tables: "tags", up: "DELETE FROM tags;", down: "-- nothing" }
+    write_script("3_wipe", wipe.marked(:up), "other")
     expect run_command("--scripts other plan") == CommandResult {
       exit_code: 3,
       stdout: """
@@ -1226,7 +1253,7 @@ test "a plan is shown whole, is asked for again when it grows, and then runs on 
 
 test "a plan of one step has its own code, and its pause names the state folder" {
   with_tool(() => {
-    write_script("1", "a1", up: "up loses data")
+    write_script("1", making("a1").marked(:up))
     expect run_command("--state other sync --ask-first db").stdout == """
       planned: apply 1.sql (new, loses data)
         | make a1
@@ -1249,10 +1276,10 @@ const ask_first = "sync --ask-first db"
 
 // Leaves this plan to be made: drop a2, drop a1 (which loses data), make a3, make a2.
 fn edit_beneath_a_dependent() {
-  write_script("1", "a1", down: "down loses data")
-  write_script("2", "a2")
+  write_script("1", making("a1").marked(:down))
+  write_script("2", making("a2"))
   expect run_command(ask_first).exit_code == 0
-  write_script("1", "a3")
+  write_script("1", making("a3"))
 }
 
 const before_plan = "make a1, make a2"
@@ -1273,19 +1300,19 @@ test "a plan's approval lapses for good if anything else is planned, or nothing 
       "gone",
     ) {
       "edited" => {
-        write_script("1", "a4")
+        write_script("1", making("a4"))
         (ask_first, 3)
       }
       "marked" => {
-        write_script("1", "a3", down: "down loses data")
+        write_script("1", making("a3").marked(:down))
         (ask_first, 3)
       }
       "added" => {
-        write_script("3", "b1")
+        write_script("3", making("b1"))
         (ask_first, 3)
       }
       "reverted" => {
-        write_script("1", "a1")
+        write_script("1", making("a1"))
         (each(ask_first, "sync db"), 0)
       }
       "malformed" => {
@@ -1298,7 +1325,7 @@ test "a plan's approval lapses for good if anything else is planned, or nothing 
     expect run_command(command).exit_code == exit_code
     expect run_command(approve).exit_code == 1
 
-    write_script("1", "a3")
+    write_script("1", making("a3"))
     if read_file("migrations/3.sql") is not none { remove_file("migrations/3.sql") }
     expect sync_until_paused(ask_first) == approve and history() == before_plan
   })
@@ -1306,7 +1333,7 @@ test "a plan's approval lapses for good if anything else is planned, or nothing 
 
 test "a plan's approval lapses if a record is damaged, though a step's doesn't" {
   with_tool(() => {
-    write_script("1", "a1", up: "up loses data")
+    write_script("1", making("a1").marked(:up))
     (command, exit_code, ran) = each((ask_first, 3, ""), ("sync db", 0, "make a1"))
     expect run_command(sync_until_paused(command)).exit_code == 0
     write_file(".instep/records/stray", "")
@@ -1322,7 +1349,7 @@ test "without the option, a plan that's unapproved or has changed runs up to its
     approve = sync_until_paused(ask_first)
     if each(false, true) {
       expect run_command(approve).exit_code == 0
-      write_script("3", "b1")
+      write_script("3", making("b1"))
     }
 
     expect run_command("sync db").stdout.starts_with("undo 2.sql\npaused: undo 1.sql loses data\n")
@@ -1332,7 +1359,7 @@ test "without the option, a plan that's unapproved or has changed runs up to its
 
 test "a step's approval lapses under --ask-first, even if that step is the whole plan" {
   with_tool(() => {
-    write_script("1", "a1", up: "up loses data")
+    write_script("1", making("a1").marked(:up))
     approve = sync_until_paused()
     expect run_command(approve).exit_code == 0
     expect sync_until_paused(ask_first) != approve
@@ -1342,11 +1369,11 @@ test "a step's approval lapses under --ask-first, even if that step is the whole
 
 test "new marks are saved while a plan is paused" {
   with_tool(() => {
-    write_script("1", "a1")
+    write_script("1", making("a1"))
     expect run_command(ask_first).exit_code == 0
-    write_script("1", "a2", down: "down loses data")
+    write_script("1", making("a2").marked(:down))
     _ = sync_until_paused(ask_first)
-    expect run_command("show 1.sql").stdout == script_text("a1", "up", "down loses data")
+    expect run_command("show 1.sql").stdout == making("a1").marked(:down).text()
   })
 }
 
@@ -1356,12 +1383,12 @@ test "a watcher runs a plan once it's approved, and ends its pause if the user s
     watching = start_command("watch --ask-first db")
     wait(20s)
     approve = approval_in(watching.stdout())
-    write_script("1", "a1")
+    write_script("1", making("a1"))
     wait(5s)
     expect watching.stdout().ends_with("in step: 2 scripts applied\n")
     expect run_command(approve).exit_code == 1
 
-    write_script("1", "a3")
+    write_script("1", making("a3"))
     wait(20s)
     expect history() == before_plan
     expect run_command(approve).exit_code == 0
@@ -1384,7 +1411,7 @@ test "what remains of a plan that's cut short needs a new approval, but only if 
         power_loss()
         resolve_truthfully()
       }
-      else => write_script("2", "a2")
+      else => write_script("2", making("a2"))
     }
 
     wait(20s)
@@ -1403,8 +1430,8 @@ test "whatever fails, one approval never starts a plan twice" {
   set_time_limit(120s)
   with_tool(() => {
     // The first step changes nothing, so the same plan is made again.
-    write_file("migrations/1.sql", "--! up\nexit 3\n--! down\ndrop a1\n")
-    write_script("2", "a2", up: "up loses data")
+    write_script("1", exiting(3))
+    write_script("2", making("a2").marked(:up))
     expect run_command(sync_until_paused(ask_first)).exit_code == 0
     _ = simulate(() => run_command("sync --ask-first --rolled-back 3 db"))
     for _ in 0..2 {
@@ -1473,20 +1500,6 @@ fn sync_with_retries(retries: Int, codes: List<u8>) -> CommandResult {
   run_command("sync --settle 0s --rolled-back 1 --retries {retries} cat")
 }
 
-fn write_users() {
-  write_file(
-    "migrations/1_users.sql",
-    sql("users", "CREATE TABLE users (id INT)", "DROP TABLE users"),
-  )
-}
-
-fn write_posts(columns: Str = "id INT") {
-  write_file(
-    "migrations/2_posts.sql",
-    sql("posts", "CREATE TABLE posts ({columns})", "DROP TABLE posts"),
-  )
-}
-
 const users_try = "apply 1_users.sql\nCREATE TABLE users (id INT);\n"
 const posts_try = "apply 2_posts.sql\nCREATE TABLE posts (id INT);\n"
 const posts_undo_try = "undo 2_posts.sql\nDROP TABLE posts;\n"
@@ -1497,7 +1510,7 @@ fn retry_line(retry: Int, retries: Int) -> Text {
 
 test "a step that was rolled back is retried until it succeeds" {
   with_tool(() => {
-    write_users()
+    write_script("1_users", creating("users", "id INT"))
     expect sync_with_retries(3, [1, 1, 0]) == CommandResult {
       stdout: """
         apply 1_users.sql
@@ -1517,8 +1530,8 @@ test "a step that was rolled back is retried until it succeeds" {
 
 test "each apply and undo has its own retries, and ends as its last try did" {
   with_tool(() => {
-    write_users()
-    write_posts()
+    write_script("1_users", creating("users", "id INT"))
+    write_script("2_posts", creating("posts", "id INT"))
     expect sync_with_retries(2, [1, 1, 1, 0]) == CommandResult {
       exit_code: 1,
       stdout: users_try + retry_line(1, 2) + users_try + retry_line(2, 2) + users_try,
@@ -1535,7 +1548,7 @@ test "each apply and undo has its own retries, and ends as its last try did" {
         + "in step: 2 scripts applied\n",
     }
 
-    write_posts("id INT, title TEXT")
+    write_script("2_posts", creating("posts", "id INT, title TEXT"))
     expect sync_with_retries(100, [1, 0, 0]) == CommandResult {
       stdout: posts_undo_try + retry_line(1, 100) + posts_undo_try + """
         apply 2_posts.sql
@@ -1545,7 +1558,7 @@ test "each apply and undo has its own retries, and ends as its last try did" {
         """,
     }
 
-    write_posts()
+    write_script("2_posts", creating("posts", "id INT"))
     expect sync_with_retries(1, [1, 1, 0]) == CommandResult {
       exit_code: 4,
       stdout: posts_undo_try + retry_line(1, 1) + posts_undo_try + """
@@ -1562,8 +1575,8 @@ test "each apply and undo has its own retries, and ends as its last try did" {
 
 test "there's no retry with 0, of a command that can't be started, or with a bad number" {
   with_tool(() => {
-    write_users()
-    write_posts()
+    write_script("1_users", creating("users", "id INT"))
+    write_script("2_posts", creating("posts", "id INT"))
     expect sync_with_retries(0, [0, 1, 0]) == CommandResult {
       exit_code: 1,
       stdout: users_try + posts_try,
@@ -1586,7 +1599,7 @@ const retrying = "--settle 0s --rolled-back 1 --retries 2 db"
 
 // Leaves one step to be run, and returns its title and its instructions.
 fn plan_either_direction() -> (Text, Text) {
-  write_script("1", "a1")
+  write_script("1", making("a1"))
   if each(true, false) { return ("apply 1.sql", "make a1") }
   expect run_command("sync db").exit_code == 0
   remove_file("migrations/1.sql")
@@ -1607,7 +1620,7 @@ fn expect_given_up(step: Str) {
 test "a retry comes a second after the failure, and no wait follows the last try" {
   sim.set_max_delay(0ms)
   with_tool(() => {
-    write_script("1", "a1")
+    write_script("1", making("a1"))
     Database.codes = [1, 1, 1]
     syncing = start_command("sync {retrying}")
     wait(2900ms)
@@ -1620,12 +1633,12 @@ test "a retry comes a second after the failure, and no wait follows the last try
 
 test "a watcher retries a step, and has all its retries again after a save" {
   with_tool(() => {
-    write_script("1", "a1")
+    write_script("1", making("a1"))
     Database.codes = [1, 1, 1, 1, 1]
     watching = start_command("watch {retrying}")
     wait(1m)
     expect history() == "make a1 failed, make a1 failed, make a1 failed"
-    write_script("1", "a2")
+    write_script("1", making("a2"))
     wait(1m)
     expect history().ends_with("make a1 failed, make a2 failed, make a2 failed, make a2")
     expect watching.stdout().ends_with("in step: 1 script applied\n")
@@ -1634,26 +1647,24 @@ test "a watcher retries a step, and has all its retries again after a save" {
 
 test "a resolve that comes while the folder settles doesn't bring a second round of retries" {
   with_tool(() => {
-    write_script("1", "a1")
+    write_script("1", making("a1"))
     Database.codes = [2, 1, 1, 1, 1]
     _ = start_command("watch --settle 2s --rolled-back 1 --retries 2 db")
     wait(10s)
-    write_script("1", "a2")
+    write_script("1", making("a2"))
     expect run_command("resolve 1.sql undone").exit_code == 0
     wait(1m)
     expect history() == "make a1 failed, make a2 failed, make a2 failed, make a2 failed"
   })
 }
 
-const failing_script = "--! up\nexit 1\n--! down\nexit 1\n"
-
 test "a save just before an approval gives a later step no more tries" {
   with_tool(() => {
-    write_script("1", "a1", up: "up loses data")
-    write_file("migrations/2.sql", failing_script)
+    write_script("1", making("a1").marked(:up))
+    write_script("2", exiting(1))
     watching = start_command("watch --ask-first --rolled-back 1 --retries 2 db")
     wait(5s)
-    write_file("migrations/2.sql", failing_script)
+    write_script("2", exiting(1))
     expect run_command(approval_in(watching.stdout())).exit_code == 0
     wait(1m)
     expect history() == "make a1, exit 1"
@@ -1662,11 +1673,11 @@ test "a save just before an approval gives a later step no more tries" {
 
 test "a save just before a resolve gives a later step no more tries" {
   with_tool(() => {
-    write_file("migrations/1.sql", "--! up\nexit 2\n--! down\nexit 2\n")
-    write_file("migrations/2.sql", failing_script)
+    write_script("1", exiting(2))
+    write_script("2", exiting(1))
     _ = start_command("watch --rolled-back 1 db")
     wait(5s)
-    write_file("migrations/2.sql", failing_script)
+    write_script("2", exiting(1))
     expect run_command("resolve 1.sql applied").exit_code == 0
     wait(1m)
     expect history() == "exit 2, exit 1"
@@ -1684,8 +1695,8 @@ test "whatever the user does, a step only gets more tries for a save since its f
   set_time_limit(120s)
   with_tool(() => {
     (hold_up, retries) = (each(HoldUp.all), each(0, 2))
-    write_script("1", "a1", up: title("up", hold_up is not :uncertain_step))
-    write_file("migrations/2.sql", failing_script)
+    write_script("1", ScriptFile { ..making("a1"), is_up_marked: hold_up is not :uncertain_step })
+    write_script("2", exiting(1))
     if hold_up is :uncertain_step { Database.codes = [2] }
     asking = if hold_up is :plan_pause { "--ask-first " } else { "" }
     watching = start_command("watch {asking}--rolled-back 1 --retries {retries} db")
@@ -1701,7 +1712,7 @@ test "whatever the user does, a step only gets more tries for a save since its f
     for _ in 0..3 {
       match each(Deed.all) {
         :save => {
-          write_file("migrations/2.sql", failing_script)
+          write_script("2", exiting(1))
           earlier_tries = try_count(watching)
         }
         :answer => if run_command(answer).exit_code == 0 { is_answered = true }
@@ -1717,7 +1728,7 @@ test "whatever the user does, a step only gets more tries for a save since its f
     expect later_tries <= retries + 1 and (later_tries > 0) == is_answered
 
     // One more save earns exactly one more round.
-    write_file("migrations/2.sql", failing_script)
+    write_script("2", exiting(1))
     wait(20s)
     expect try_count(watching) - earlier_tries - later_tries
       == if is_answered { retries + 1 } else { 0 }
@@ -1749,9 +1760,9 @@ fn handle_script(handling: Handling) {
       file_details.make_hard_link(script, "backup")
     }
     :write_other => io.save("migrations/notes", "mine")
-    :rewrite => io.save(script, failing_script)
+    :rewrite => io.save(script, exiting(1).text())
     :copy_over => {
-      io.open_to_write(script).write_at(0, failing_script)
+      io.open_to_write(script).write_at(0, exiting(1).text())
       file_details.set_times(script, modified, modified)
     }
     :touch => {
@@ -1764,7 +1775,7 @@ fn handle_script(handling: Handling) {
       io.rename("aside", script)
     }
     :add_and_remove => {
-      io.save("migrations/3.sql", failing_script)
+      io.save("migrations/3.sql", exiting(1).text())
       io.remove("migrations/3.sql")
     }
   }
@@ -1773,7 +1784,7 @@ fn handle_script(handling: Handling) {
 test "whatever is done to a failed script, just a save earns it more tries" {
   set_time_limit(120s)
   with_tool(() => {
-    write_file("migrations/2.sql", failing_script)
+    write_script("2", exiting(1))
     watching = start_command("watch --rolled-back 1 --retries 1 db")
     wait(20s)
     var expected = 2
@@ -1805,14 +1816,14 @@ test "a try that may be half done isn't repeated, even after one that was rolled
 
 test "a step that loses data isn't retried on the approval that it has used" {
   with_tool(() => {
-    write_script("1", "a1", up: "up loses data", down: "down loses data")
+    write_script("1", making("a1").marked(:up).marked(:down))
     expect run_command(sync_until_paused()).exit_code == 0
     Database.codes = [1]
     failed = run_command("sync {retrying}")
     expect failed.exit_code == 1 and failed.stdout == "apply 1.sql\n"
 
     // The harmless steps that follow one are retried.
-    write_script("2", "b1")
+    write_script("2", making("b1"))
     expect run_command(sync_until_paused("sync {retrying}")).exit_code == 0
     Database.codes = [0, 1]
     expect run_command("sync {retrying}").exit_code == 0
@@ -1888,7 +1899,7 @@ test "a change to the folder during a try or a wait ends the retries" {
     syncing = start_command("sync {retrying}")
     is_waiting = each(false, true)
     wait(if is_waiting { 2500ms } else { 1500ms })
-    write_script("1", "a1", down: "down loses data")
+    write_script("1", making("a1").marked(:down))
     expect syncing.wait_for_exit(1s) == if step.starts_with("apply") { 1 } else { 4 }
     expect syncing.stdout().contains("retry") == is_waiting and history() == "{instructions} failed"
     expect_given_up(step)
@@ -1897,11 +1908,11 @@ test "a change to the folder during a try or a wait ends the retries" {
 
 test "a watcher applies a script that's mended during a wait, and not the old one" {
   with_tool(() => {
-    write_script("1", "a1")
+    write_script("1", making("a1"))
     Database.codes = [1]
     _ = start_command("watch {retrying}")
     wait(2500ms)
-    write_script("1", "a2")
+    write_script("1", making("a2"))
     wait(20s)
     expect history() == "make a1 failed, make a2"
   })
@@ -1909,7 +1920,7 @@ test "a watcher applies a script that's mended during a wait, and not the old on
 
 test "nobody can resolve an undo while it waits for its retry" {
   with_tool(() => {
-    write_script("1", "a1")
+    write_script("1", making("a1"))
     expect run_command("sync db").exit_code == 0
     remove_file("migrations/1.sql")
     Database.codes = [1]
@@ -1923,10 +1934,10 @@ test "nobody can resolve an undo while it waits for its retry" {
 test "whatever fails while steps are retried, no step is repeated or lost" {
   set_time_limit(120s)
   with_tool(() => {
-    write_script("1", "a1")
+    write_script("1", making("a1"))
     expect run_command("sync db").exit_code == 0
 
-    write_script("1", "a2")
+    write_script("1", making("a2"))
     Database.codes = [1, 0, 1]
     _ = simulate(() => run_command("sync {retrying}"))
     resolve_truthfully()
@@ -1936,17 +1947,18 @@ test "whatever fails while steps are retried, no step is repeated or lost" {
 }
 
 type Try = works | rolls_back | breaks
+type FewRetries = Int where 0 <= it <= 3
 
 test "whatever the tries do, only one that's rolled back is repeated, and at most N times" (
   tries: [Try; 12],
-  retries: Slot,
+  retries: FewRetries,
 ) {
   set_time_limit(120s)
   with_tool(() => {
-    write_script("1", "a1")
+    write_script("1", making("a1"))
     expect run_command("sync db").exit_code == 0
-    write_script("1", "a2")
-    write_script("2", "b1")
+    write_script("1", making("a2"))
+    write_script("2", making("b1"))
 
     Database.codes = tries.map(each => u8(Int(each)))
     var expected: List<Text> = ["make a1"], exit_code = 0
