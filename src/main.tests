@@ -1,19 +1,26 @@
-// These tests run the real main on a simulated machine. Its command, `db`, talks to a database that
-// checks the rules at every call, and that outlasts the machine's crashes.
+// The simulated machine on which the tests in scenes/ run the real main. Its command, `db`, talks
+// to a database that checks the rules at every call, and that outlasts the machine's crashes.
 import exec
 import file_details
 import glob
 import io
 import sim
-import system
 import tasks
 import unix
 import server/scenarios {
   CommandResult, HostProcess, kill, main_host, power_loss, read_file, remove_file, run_command,
   start_command, wait, write_file,
 }
+import ./scenes/helpers/modes { copies, mode_of, set_mode }
+import ./scenes/helpers/script_files {
+  Round, ScriptFile, creating, exiting, making, replace_folder, write_script,
+}
+import ./scenes/helpers/user {
+  after_plan, approval_in, ask_first, before_plan, edit_beneath_a_dependent, resolve_truthfully,
+  retrying, sync_until_paused,
+}
 
-port Database {
+pub port Database {
   // Returns the command's exit code.
   execute(instructions: Str) -> u8
 
@@ -22,13 +29,13 @@ port Database {
 }
 
 // A change is named by its table's letter and a version, as in a1.
-shared type FakeDatabase {
-  changes: List<Text> = [],
-  history: List<Text> = [],
-  codes: List<u8> = [],
+pub shared type FakeDatabase {
+  pub changes: List<Text> = [],
+  pub history: List<Text> = [],
+  pub codes: List<u8> = [],
 }
 
-FakeDatabase is Database {
+pub FakeDatabase is Database {
   fn execute(edit self, instructions: Str) -> u8 {
     code = @next_code()
     if code != 0 {
@@ -76,53 +83,11 @@ fn db(program: Str) -> u8 {
   code
 }
 
-fn with_tool(scene: fn()) {
+pub fn with_tool(scene: fn()) {
   scenarios.run(main, autostart: false, other_programs: db, scene)
 }
 
-// A script as a user would write it. It doesn't use the program's Script, which the tests check.
-data ScriptFile {
-  tables: Text? = none,
-  up: Text,
-  down: Text,
-  is_up_marked: Bool = false,
-  is_down_marked: Bool = false,
-}
-
-type Section = up | down
-
-fn ScriptFile.marked(self, section: Section) -> ScriptFile {
-  match section {
-    :up => ScriptFile { ..self, is_up_marked: true }
-    :down => ScriptFile { ..self, is_down_marked: true }
-  }
-}
-
-fn ScriptFile.text(self) -> Text {
-  header = if @tables is some(tables) { "--! tables {tables}\n" } else { "" }
-  up_mark = if @is_up_marked { " loses data" } else { "" }
-  down_mark = if @is_down_marked { " loses data" } else { "" }
-  "{header}--! up{up_mark}\n{@up}\n--! down{down_mark}\n{@down}\n"
-}
-
-// A script that has `db` make a change, such as a1.
-fn making(change: Str) -> ScriptFile {
-  ScriptFile { tables: change[..1], up: "make {change}", down: "drop {change}" }
-}
-
-// A script that has `db` fail.
-fn exiting(code: Int) -> ScriptFile { ScriptFile { up: "exit {code}", down: "exit {code}" } }
-
-// A script in SQL, for `cat` to print.
-fn creating(name: Str, columns: Str) -> ScriptFile {
-  ScriptFile { tables: name, up: "CREATE TABLE {name} ({columns});", down: "DROP TABLE {name};" }
-}
-
-fn write_script(name: Str, script: ScriptFile, folder: Str = "migrations") {
-  write_file("{folder}/{name}.sql", script.text())
-}
-
-fn history() -> Text { Database.history.join(", ") }
+pub fn history() -> Text { Database.history.join(", ") }
 
 test "scripts are listed in order, and other files are left out" {
   with_tool(() => {
@@ -334,28 +299,6 @@ test "a file that the previous version can't have left is kept, though it has th
   })
 }
 
-// Every file outside the folder of scripts that has any of their instructions, whatever its name.
-fn copies() -> List<Text> {
-  main_host().edit_disk(disk => {
-    disk.files.keys().filter(path => {
-      not path.starts_with("migrations/")
-        and ["make ", "drop "].any(word => disk.files[path].contains(word))
-    })
-  })
-}
-
-fn mode_of(path: Str) -> Int? {
-  main_host().run_function(() => {
-    (file_details.metadata(system.any_path(path), false) catch _ { none })?.mode
-  })
-}
-
-fn set_mode(path: Str, mode: u16) {
-  main_host().run_function(() => {
-    file_details.chmod(system.any_path(path), mode) catch e { panic("{e}") }
-  })
-}
-
 test "whatever fails, no copy of a script is left for others to read" {
   set_time_limit(120s)
   with_tool(() => {
@@ -506,18 +449,6 @@ test "saved undo instructions that are wrong can be got past by hand" {
     expect run_command("sync --rolled-back 3 db").exit_code == 0
     expect history() == "make a1, exit 3, drop a1, make a1"
   })
-}
-
-// Returns the command that a pause told the user to run.
-fn approval_in(printed: Str) -> Text {
-  (_, some(after)) = printed.cut_text("To go on, run: instep ") else panic("no pause in {printed}")
-  after.lines()[0]
-}
-
-fn sync_until_paused(command: Str = "sync db") -> Text {
-  paused = run_command(command)
-  expect paused.exit_code == 3
-  approval_in(paused.stdout)
 }
 
 test "it pauses before each step that loses data, until that step is approved" {
@@ -684,32 +615,6 @@ test "whatever fails, no step runs before a new mark is saved" {
   })
 }
 
-// One of the forms that a script's file takes. Renaming it keeps its place and its instructions.
-data Variant { is_renamed: Bool, is_edited: Bool, is_up_marked: Bool, is_down_marked: Bool }
-data Round { files: [Variant?; 2], approves: Bool }
-
-fn replace_folder(files: [Variant?]) -> Map<Text, ScriptFile> {
-  var written = Map<Text, ScriptFile>()
-  for slot, file in files {
-    for name in ["{slot}", "0{slot}"] {
-      if read_file("migrations/{name}.sql") is not none { remove_file("migrations/{name}.sql") }
-    }
-
-    variant = file else continue
-    name = if variant.is_renamed { "0{slot}" } else { "{slot}" }
-    script = ScriptFile {
-      ..making(if variant.is_edited { "a{slot}e" } else { "a{slot}" }),
-      is_up_marked: variant.is_up_marked,
-      is_down_marked: variant.is_down_marked,
-    }
-
-    write_script(name, script)
-    written["{name}.sql"] = script
-  }
-
-  written
-}
-
 test "whatever happens to the files, a mark guards its undo from then on, and causes no step" (
   rounds: [Round; 5],
 ) {
@@ -817,16 +722,6 @@ test "a step can't be resolved while it's running" {
     expect run_command("resolve 0.sql undone").stderr.contains("steps are running")
     expect syncing.wait_for_exit(1m) == 0
   })
-}
-
-// Does as a careful user would: looks at the database, and says what's there.
-fn resolve_truthfully() {
-  status = run_command("status").stdout
-  uncertain = status.lines().first_where(line => line.starts_with("uncertain:")) else return
-  name = uncertain.words().list()[2].trim_suffix(":")
-  (_, some(after)) = run_command("show {name}").stdout.cut_text("make ") else panic("it has an up")
-  presence = if Database.changes.has(after[..2]) { "applied" } else { "undone" }
-  expect run_command("resolve {name} {presence}").exit_code == 0
 }
 
 test "whatever fails during a switch of tasks, no step is repeated or lost" {
@@ -1272,19 +1167,6 @@ test "a plan of one step has its own code, and its pause names the state folder"
   })
 }
 
-const ask_first = "sync --ask-first db"
-
-// Leaves this plan to be made: drop a2, drop a1 (which loses data), make a3, make a2.
-fn edit_beneath_a_dependent() {
-  write_script("1", making("a1").marked(:down))
-  write_script("2", making("a2"))
-  expect run_command(ask_first).exit_code == 0
-  write_script("1", making("a3"))
-}
-
-const before_plan = "make a1, make a2"
-const after_plan = "make a1, make a2, drop a2, drop a1, make a3, make a2"
-
 test "a plan's approval lapses for good if anything else is planned, or nothing can be" {
   with_tool(() => {
     edit_beneath_a_dependent()
@@ -1594,8 +1476,6 @@ test "there's no retry with 0, of a command that can't be started, or with a bad
     }
   })
 }
-
-const retrying = "--settle 0s --rolled-back 1 --retries 2 db"
 
 // Leaves one step to be run, and returns its title and its instructions.
 fn plan_either_direction() -> (Text, Text) {
