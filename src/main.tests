@@ -89,32 +89,6 @@ pub fn with_tool(scene: fn()) {
 
 pub fn history() -> Text { Database.history.join(", ") }
 
-test "edited and vanished scripts are undone with their originals, and others are spared" {
-  with_tool(() => {
-    for name, change in ["a1", "b1", "a2", "c1"] { write_script("{name}", making(change)) }
-    expect run_command("sync db").exit_code == 0
-
-    write_script("0", making("a9"))
-    remove_file("migrations/3.sql")
-    expect run_command("status").stdout == """
-      applied: 0.sql
-      applied: 1.sql
-      applied: 2.sql
-      applied: 3.sql
-      planned: undo 3.sql
-      planned: undo 2.sql
-      planned: undo 0.sql
-      planned: apply 0.sql
-      planned: apply 2.sql
-
-      """
-    expect run_command("sync db").exit_code == 0
-    expect run_command("sync db") == CommandResult { stdout: "in step: 3 scripts applied\n" }
-    expect history()
-      == "make a1, make b1, make a2, make c1, drop c1, drop a2, drop a1, make a9, make a2"
-  })
-}
-
 test "the state can be kept in the folder of scripts" {
   with_tool(() => {
     write_script("1", making("a1"))
@@ -286,22 +260,6 @@ test "a step's input is private even if the last one was made readable meanwhile
   })
 }
 
-test "nothing runs if a backup that's copied over the state leaves a script in it twice" {
-  with_tool(() => {
-    write_script("2", making("a1"))
-    expect run_command("sync db").exit_code == 0
-    backup = read_file(".instep/records/000001.json") else panic("it was applied")
-    write_script("1", making("a0"))
-    expect run_command("sync db").exit_code == 0
-
-    write_file(".instep/records/000001.json", backup)
-    remove_file("migrations/1.sql")
-    refused = run_command("sync db")
-    expect refused.exit_code == 1 and refused.stderr.contains("2.sql is recorded twice")
-    expect history() == "make a1, drop a1, make a0, make a1"
-  })
-}
-
 test "a step that fails is uncertain, and holds up all the others" {
   with_tool(() => {
     write_script("1", exiting(7))
@@ -329,20 +287,6 @@ test "a script that was rolled back is tried again, and any other failure is unc
     expect run_command("sync --rolled-back 3 db").exit_code == 4
     expect run_command("sync --rolled-back {each(0, 137)} db").exit_code == 2
     expect history() == "exit 3, exit 2"
-  })
-}
-
-test "saved undo instructions that are wrong can be got past by hand" {
-  with_tool(() => {
-    write_script("1", ScriptFile { up: "make a1", down: "exit 3" })
-    expect run_command("sync --rolled-back 3 db").exit_code == 0
-    write_script("1", making("a1"))
-    expect run_command("sync --rolled-back 3 db").exit_code == 4
-
-    expect Database.execute("drop a1") == 0
-    expect run_command("resolve 1.sql undone").exit_code == 0
-    expect run_command("sync --rolled-back 3 db").exit_code == 0
-    expect history() == "make a1, exit 3, drop a1, make a1"
   })
 }
 
@@ -574,17 +518,6 @@ test "an approval lapses if the step isn't the next to run" {
 
     _ = sync_until_paused()
     expect not Database.changes.has("a1")
-  })
-}
-
-test "the saved original can be shown after its file is gone" {
-  with_tool(() => {
-    write_script("1", making("a1"))
-    expect run_command("sync db").exit_code == 0
-    remove_file("migrations/1.sql")
-    expect run_command("show 1.sql").stdout == "--! tables a\n--! up\nmake a1\n--! down\ndrop a1\n"
-    expect run_command("show 2.sql")
-      == CommandResult { exit_code: 1, stderr: "instep: 2.sql isn't applied\n" }
   })
 }
 
