@@ -1,38 +1,34 @@
 #!/usr/bin/env python3
-"""Has the built program, $PROGRAM, replace half of many scripts, and run a very long one."""
+"""Replaces half of many scripts, and runs a very long one."""
 import os
-import subprocess
-from pathlib import Path
+
+from harness import Project
 
 COUNT = int(os.environ.get("COUNT", 400))
+project = Project()
 
 
-def write_script(number, version):
-    Path(f"migrations/{number}.sql").write_text(
-        f"--! tables t{number % 50}\n--! up\nup {number} {version}\n--! down\ndown {number} {version}\n"
-    )
+def write_versions(numbers, version):
+    for n in numbers:
+        project.write_script(n, f"up {n} {version}", f"down {n} {version}", tables=f"t{n % 50}")
 
 
-def sync():
-    """Returns the instructions that were run."""
-    Path("ran").write_text("")
-    command = [os.environ["PROGRAM"], "sync", "sh", "-c", "cat >> ran"]
-    subprocess.run(command, check=True, stdout=subprocess.DEVNULL)
-    return Path("ran").read_text().splitlines()
+def instructions_synced():
+    project.write("ran", "")
+    project.run("sync", "sh", "-c", "cat >> ran")
+    return (project / "ran").read_text().splitlines()
 
 
-os.mkdir("migrations")
-for number in range(COUNT):
-    write_script(number, "old")
-assert sync() == [f"up {number} old" for number in range(COUNT)]
+write_versions(range(COUNT), "old")
+assert instructions_synced() == [f"up {number} old" for number in range(COUNT)]
 
 edited = range(0, COUNT, 2)
-for number in edited:
-    write_script(number, "new")
-assert sync() == [f"down {n} old" for n in reversed(edited)] + [f"up {n} new" for n in edited]
+write_versions(edited, "new")
+undone = [f"down {number} old" for number in reversed(edited)]
+assert instructions_synced() == undone + [f"up {number} new" for number in edited]
 
 rows = [f"INSERT INTO seed VALUES ({number}, 'größe');" for number in range(500_000)]
-Path("migrations/seed.sql").write_text("--! up\n" + "\n".join(rows) + "\n--! down\nunseed\n")
-assert sync() == rows
-os.remove("migrations/seed.sql")
-assert sync() == ["unseed"]
+project.write_script("seed", "\n".join(rows), "unseed")
+assert instructions_synced() == rows
+os.remove(project / "migrations/seed.sql")
+assert instructions_synced() == ["unseed"]

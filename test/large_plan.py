@@ -1,48 +1,37 @@
 #!/usr/bin/env python3
-"""Has the built program, $PROGRAM, list a plan of 3,000 steps, pause before it and then run it."""
+"""Lists a plan of 3,000 steps, pauses before it and then runs it."""
 import os
-import subprocess
-import time
-from pathlib import Path
+
+from harness import QUICK_SYNC, Project, code_in
 
 COUNT = 1500
-SYNC = ["sync", "--ask-first", "--settle", "0s", "sh", "-c", "cat >> ran"]
+SYNC = [*QUICK_SYNC, "--ask-first", "sh", "-c", "cat >> ran"]
+project = Project()
 
 
-def write_script(number, version):
-    Path(f"migrations/{number}.sql").write_text(
-        f"--! tables t\n--! up\nup {number} {version}\n--! down loses data\ndown {number}\n"
-    )
+def write_versions(numbers, version):
+    for n in numbers:
+        project.write_script(n, f"up {n} {version}", f"down {n}", tables="t", marks=["down"])
 
 
-def instep(arguments, exit_code, seconds=None):
-    began = time.monotonic()
-    ended = subprocess.run([os.environ["PROGRAM"], *arguments], capture_output=True, text=True)
-    assert ended.returncode == exit_code, (arguments, ended.returncode, ended.stderr)
-    assert seconds is None or time.monotonic() - began < seconds, arguments
-    return ended.stdout.splitlines()
+write_versions(range(COUNT), "old")
+project.run(*SYNC)
+os.remove(project / "ran")
 
-
-os.mkdir("migrations")
-for number in range(COUNT):
-    write_script(number, "old")
-instep(SYNC, 0)
-os.remove("ran")
-
-write_script(0, "new")
+write_versions([0], "new")
 listed = []
 for number in reversed(range(COUNT)):
     reason = "depends on 0.sql" if number else "edited"
     listed += [f"planned: undo {number}.sql ({reason}, loses data)", f"  | down {number}"]
 listed += [f"planned: apply {n}.sql ({'again' if n else 'edited'})" for n in range(COUNT)]
-assert instep(["plan"], 3, seconds=10) == listed
+assert project.run("plan", code=3, timeout=10).stdout.splitlines() == listed
 
-*paused, advice = instep(SYNC, 3, seconds=10)
-assert paused == listed + ["paused: 3,000 steps, 1,500 losing data"]
-assert instep(["approve", advice.split()[-1]], 0, seconds=10) == ["approved: 3,000 steps"]
-assert not os.path.exists("ran")
+paused = project.run(*SYNC, code=3, timeout=10).stdout
+assert paused.splitlines()[:-1] == listed + ["paused: 3,000 steps, 1,500 losing data"]
+assert project.run("approve", code_in(paused), timeout=10).stdout == "approved: 3,000 steps\n"
+assert not (project / "ran").exists()
 
-instep(SYNC, 0)
+project.run(*SYNC)
 undone = [f"down {number}" for number in reversed(range(COUNT))]
 applied = [f"up {number} {'old' if number else 'new'}" for number in range(COUNT)]
-assert Path("ran").read_text().splitlines() == undone + applied
+assert (project / "ran").read_text().splitlines() == undone + applied

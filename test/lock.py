@@ -1,11 +1,9 @@
 #!/usr/bin/env python3
-"""Checks that a step of the built program, $PROGRAM, can't be resolved while it outlives instep."""
+"""Checks that a step can't be resolved while it outlives instep."""
 import os
 import socket
-import subprocess
-from pathlib import Path
 
-PROGRAM = os.environ["PROGRAM"]
+from harness import Project
 
 # The command's processes are killed too soon after instep to catch one alive. So it sends this
 # script the descriptors that it was given, and the script stands in for one that's slow to die.
@@ -18,27 +16,18 @@ socket.send_fds(test, [b"begun"], given)
 time.sleep(60)
 """
 
-
-def resolve():
-    return subprocess.run([PROGRAM, "resolve", "1.sql", "undone"], capture_output=True, text=True)
-
-
-os.mkdir("migrations")
-Path("migrations/1.sql").write_text(f"--! up\n{UP}\n--! down\npass\n")
+project = Project()
+project.write_script("1", UP, "pass")
 listener = socket.socket(socket.AF_UNIX, socket.SOCK_DGRAM)
-listener.bind("socket")
+listener.bind(str(project / "socket"))
 listener.settimeout(20)
 
-instep = subprocess.Popen([PROGRAM, "sync", "python3"])
-try:
-    _, held, _, _ = socket.recv_fds(listener, 16, 64)
-finally:
-    instep.kill()
-    instep.wait()
-
-refused = resolve()
-assert refused.returncode == 1 and "steps are running" in refused.stderr, refused
+syncing = project.start("sync", "python3")
+_, held, _, _ = socket.recv_fds(listener, 16, 64)
+syncing.kill()
+syncing.wait()
+assert "steps are running" in project.run("resolve", "1.sql", "undone", code=1).stderr
 
 for descriptor in held:
     os.close(descriptor)
-assert resolve().stdout == "resolved: 1.sql is undone\n"
+assert project.run("resolve", "1.sql", "undone").stdout == "resolved: 1.sql is undone\n"

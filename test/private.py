@@ -1,14 +1,10 @@
 #!/usr/bin/env python3
-"""Checks that the built program, $PROGRAM, lets nobody else read its copies of a script."""
+"""Checks that instep lets nobody else read its copies of a script."""
 import itertools
-import os
-import subprocess
-from pathlib import Path
 
+from harness import QUICK_SYNC, Project
 
-def sync(state, umask):
-    command = [os.environ["PROGRAM"], "--state", state, "sync", "--settle", "0s", "sh", "-e"]
-    return subprocess.run(command, umask=umask, capture_output=True, text=True)
+SYNC = ["--state", "state", *QUICK_SYNC, "sh", "-e"]
 
 
 def mode_of(path):
@@ -19,14 +15,13 @@ def copies_in(state):
     return [path for path in state.rglob("*") if path.is_file() and "hunter2" in path.read_text()]
 
 
-os.mkdir("migrations")
-for name, mark in [("1.sql", ""), ("2.sql", " loses data")]:
-    script = Path("migrations", name)
-    script.write_text(f"--! up{mark}\numask # hunter2\n--! down\ntrue\n")
-    script.chmod(0o600)
-
 for umask, was_there in itertools.product([0o000, 0o022, 0o027], [False, True]):
-    state = Path(f"state-{umask}-{was_there}")
+    project = Project()
+    for name, marks in [("1", []), ("2", ["up"])]:
+        project.write_script(name, "umask # hunter2", marks=marks)
+        (project / f"migrations/{name}.sql").chmod(0o600)
+
+    state = project / "state"
     own_files = [state / "notes", state / "instructions.txt"] if was_there else []
     if was_there:
         state.mkdir()
@@ -36,14 +31,14 @@ for umask, was_there in itertools.product([0o000, 0o022, 0o027], [False, True]):
         path.chmod(0o664)
 
     # The copies are the saved script, the pause and the command's input.
-    synced = sync(state, umask)
-    assert synced.returncode == 3 and f"apply 1.sql\n{umask:04o}\n" in synced.stdout, synced
+    synced = project.run(*SYNC, code=3, umask=umask)
+    assert f"apply 1.sql\n{umask:04o}\n" in synced.stdout, synced
     assert [mode_of(path) for path in copies_in(state)] == [0o600] * 3, (umask, was_there)
 
     # An earlier instep left them readable.
     for path in copies_in(state):
         path.chmod(0o644)
-    assert sync(state, umask).returncode == 3
+    project.run(*SYNC, code=3, umask=umask)
     assert [mode_of(path) for path in copies_in(state)] == [0o600] * 3, (umask, was_there)
 
     assert not was_there or mode_of(state) == 0o775
