@@ -2,16 +2,29 @@
 import atexit
 import itertools
 import os
+import shlex
+import shutil
 import subprocess
+import sys
 import time
 from pathlib import Path
 
 PROGRAM = os.environ["PROGRAM"]
+README = (Path(__file__).parent.parent / "README.md").read_text()
 
 # For a test that doesn't depend on the time that the folder takes to settle.
 QUICK_SYNC = ["sync", "--settle", "0s"]
 
+# The options and the command that README.md gives for SQLite.
+[SQLITE] = [shlex.split(line)[2:] for line in README.splitlines() if line.startswith("instep watch ")]
+
 numbers = itertools.count(1)
+
+
+def skip_without(*programs):
+    if not all(shutil.which(program) for program in programs):
+        Path(os.environ["SKIP_FILE"]).write_text(f"this needs {' and '.join(programs)}")
+        sys.exit()
 
 
 def script_text(up, down="true", tables=None, marks=()):
@@ -72,14 +85,19 @@ class Running(subprocess.Popen):
     def output(self):
         return self.logs[0].read_text()
 
-    def errors(self):
+    def complaints(self):
         return self.logs[1].read_text()
 
     def clean_up(self):
         self.kill()
-        print(self.args[1:], self.output(), self.errors(), sep="\n")
+        print(self.args[1:], self.output(), self.complaints(), sep="\n")
 
 
 def code_in(paused):
     """Returns the code that a pause told the user to approve."""
-    return paused.rsplit("instep approve ", 1)[1].strip()
+    return paused.rsplit(" approve ", 1)[1].strip()
+
+
+def check(function):
+    """Runs the function that it decorates, on a project of its own."""
+    function(Project())
