@@ -6,7 +6,6 @@ import os
 from harness import QUICK_SYNC, check, code_in, skip_without
 
 skip_without("git")
-os.environ.update(GIT_CONFIG_GLOBAL=os.devnull, XDG_CONFIG_HOME=os.getcwd())
 STATUS = "git init -q . && git status --porcelain -uall"
 
 
@@ -33,6 +32,39 @@ def git_sees_scripts_that_come_later_below_a_new_state_folder(project):
     assert sync(project, options, code=1) == ""
     project.write_script("1", STATUS, folder="db/migrations")
     assert sync(project, options) == applied("?? db/migrations/1.sql\n")
+
+
+@check
+def git_does_not_switch_the_records_even_if_the_state_folder_was_already_there(project):
+    project.git("init", "-q", "-b", "main")
+    os.mkdir(project / ".instep")
+    project.write_script("1", "true")
+    sync(project)
+    project.commit()
+
+    project.git("switch", "-qc", "other")
+    project.write_script("2", "touch ../other", "rm ../other")
+    sync(project)
+    project.commit()
+
+    project.git("switch", "-q", "main")
+    assert "undo 2.sql" in sync(project)
+    assert not (project / "../other").exists()
+
+
+@check
+def git_cannot_bring_back_an_approval_that_has_been_used(project):
+    project.git("init", "-q")
+    os.mkdir(project / ".instep")
+    project.write_script("1", "true", marks=["up"])
+    project.run("approve", code_in(sync(project, code=3)))
+    project.commit()
+
+    sync(project)
+    os.remove(project / "migrations/1.sql")
+    sync(project)
+    project.git("checkout", "-q", ".")
+    sync(project, code=3)
 
 
 @check

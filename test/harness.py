@@ -18,6 +18,9 @@ QUICK_SYNC = ["sync", "--settle", "0s"]
 # The options and the command that README.md gives for SQLite.
 [SQLITE] = [shlex.split(line)[2:] for line in README.splitlines() if line.startswith("instep watch ")]
 
+# Git mustn't go by this user's settings, which may ignore files.
+os.environ.update(GIT_CONFIG_GLOBAL=os.devnull, XDG_CONFIG_HOME=os.getcwd())
+
 numbers = itertools.count(1)
 
 
@@ -69,6 +72,14 @@ class Project:
 
     def start(self, *arguments, **options):
         return Running(self, arguments, options)
+
+    def git(self, *arguments):
+        command = ["git", "-c", "user.name=test", "-c", "user.email=test@example.com", *arguments]
+        return subprocess.check_output(command, cwd=self.folder, text=True)
+
+    def commit(self, path="."):
+        self.git("add", "-A", path)
+        self.git("commit", "-q", "-m", "test")
 
 
 class Running(subprocess.Popen):
