@@ -37,6 +37,18 @@ def one_ctrl_c_lets_the_step_finish_even_if_it_takes_longer_than_a_cleanup_may(p
 
 
 @check
+def a_sigterm_lets_a_retry_finish_in_the_same_way(project):
+    project.write_script("1", f"[ -e tried ] || {{ touch tried; exit 1; }}\n{UNTIL_GO}")
+    watcher = start_watcher(project, "--rolled-back", "1", "--retries", "1")
+    watcher.terminate()
+    time.sleep(7)
+    assert watcher.poll() is None
+    project.write("go", "")
+    assert watcher.wait(20) == -signal.SIGTERM
+    assert project.run("status").stdout == "applied: 1.sql\n"
+
+
+@check
 def a_second_ctrl_c_interrupts_the_step(project):
     project.write_script("1", "true")
     project.write_script("2", UNTIL_GO)

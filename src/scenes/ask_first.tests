@@ -247,6 +247,36 @@ test "a plan's approval lapses if a record is damaged, though a step's doesn't" 
   })
 }
 
+test "a long plan is shown whole, and its approval lapses if the .gitignore is damaged" {
+  with_tool(() => {
+    deletes = List<Text>.filled_by(25, at => "DELETE FROM t{at + 1};")
+    quoted = deletes.map(line => "  | {line}\n").join("")
+    write_script("1", ScriptFile { up: deletes.join("\n"), down: "true" }.marked(:up))
+    var listed = "planned: apply 1.sql (new, loses data)\n{quoted}"
+    for name in 2..=66 {
+      write_script("{name}", ScriptFile { up: "true", down: "true" })
+      listed.add("planned: apply {name}.sql (new)\n")
+    }
+
+    expect run_command("sync --settle 0s --ask-first cat") == CommandResult {
+      exit_code: 3,
+      stdout: "{listed}paused: 66 steps, 1 losing data\n  To go on, run: instep approve ddd16a91\n",
+    }
+
+    expect run_command("approve ddd16a91") == CommandResult { stdout: "approved: 66 steps\n" }
+
+    write_file(".instep/records/.gitignore", "*.log\n")
+    refused = run_command("sync --settle 0s cat")
+    expect refused.exit_code == 1 and refused.stdout == "" and refused.stderr.contains("damaged")
+
+    write_file(".instep/records/.gitignore", "*\n")
+    expect run_command("sync --settle 0s cat") == CommandResult {
+      exit_code: 3,
+      stdout: "paused: apply 1.sql loses data\n{quoted}  To go on, run: instep approve 51108863\n",
+    }
+  })
+}
+
 test "without the option, a plan that's unapproved or has changed runs up to its step's pause" {
   with_tool(() => {
     edit_beneath_a_dependent()

@@ -229,6 +229,21 @@ test "a signal during a try or a wait gives up, as the last try left the step" {
   })
 }
 
+test "a signal during a retry lets that try finish, and leaves nothing uncertain" {
+  with_tool(() => {
+    (step, instructions) = plan_either_direction()
+    Database.codes = [1]
+    following = start_command("{each("watch", "sync")} {retrying}")
+    wait(3500ms)
+    expect following.stdout().ends_with("{retry_line(1, 2)}{step}\n")
+    following.signal(:term)
+    expect following.wait_for_exit(5s) == 143 and following.stderr() == ""
+    expect history() == "{instructions} failed, {instructions}"
+    expect run_command("status").stdout
+      == if step.starts_with("apply") { "applied: 1.sql\n" } else { "" }
+  })
+}
+
 test "a crash during a wait leaves the step as its last try did, and during a retry uncertain" {
   with_tool(() => {
     (step, _) = plan_either_direction()
