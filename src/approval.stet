@@ -5,10 +5,9 @@ import codec
 import io
 import json { Json }
 import sha256
-import ./ledger { Damaged, Ledger, records_folder }
+import ./ledger { Damaged, Ledger }
+import ./own_files { OwnFile }
 import ./plan { Step }
-
-pub const pause_name = ".pause.json"
 
 // What the user is asked to approve.
 pub type Request = step(Step) | plan(List<Step>)
@@ -85,7 +84,7 @@ pub fn abandon_plan(state: Path) {
 }
 
 // It's among the records, which git ignores, so that a checkout can't bring an approval back.
-fn pause_file(state: Path) -> Path { "{records_folder(state)}/{pause_name}" }
+fn pause_file(state: Path) -> Path { OwnFile.pause.path(state) }
 
 fn save_pause(ledger: Ledger, pause: Pause) {
   io.save(pause_file(ledger.folder), json.encode(pause))

@@ -2,7 +2,8 @@
 import cli
 import exec
 import io
-import ./ledger { Ledger, records_folder }
+import ./ledger { Ledger }
+import ./own_files { OwnFile }
 import ./plan { Step }
 
 pub data UserCommand {
@@ -23,9 +24,7 @@ pub type Ending =
 // How long a process that the command leaves behind has to exit, before it's killed.
 const leftover_grace = 2s
 
-pub const input_name = ".instep-instructions"
-
-fn input_file(ledger: Ledger) -> Path { "{records_folder(ledger.folder)}/{input_name}" }
+fn input_file(ledger: Ledger) -> Path { OwnFile.input.path(ledger.folder) }
 
 pub fn run(command: UserCommand, ledger: Ledger, step: Step) -> Ending {
   // The command is started at most once, and its input is the step's own section.

@@ -5,10 +5,9 @@
 import file_details
 import io
 import json { Json }
+import ./own_files { record_file, record_name, record_number, records_folder }
 import ./plan { Direction, Step }
 import ./script { Script, are_related }
-
-pub const default_folder: Setting = ".instep"
 
 pub data Record { script: Script, doubt: Doubt? = none }
 pub Record is Json { is_saved = true }
@@ -43,7 +42,7 @@ pub fn Ledger.open(folder: Path, wait: Duration) -> Ledger {
   // It has the record of every file that isn't hidden, and no others.
   claim if succeeds {
     result.folder == folder and last io.list_names returned names and every name in names {
-      name.starts_with(".") or any entry in result.entries { file_name(entry.number) == name }
+      name.starts_with(".") or any entry in result.entries { record_name(entry.number) == name }
     }
   }
 
@@ -56,7 +55,7 @@ pub fn Ledger.open(folder: Path, wait: Duration) -> Ledger {
   // No script is there twice, which the planner relies on.
   claim if succeeds { plan.are_distinct(result.recorded()) }
 
-  lock = io.lock("{folder}/records/", wait)
+  lock = io.lock("{records_folder(folder)}/", wait)
 
   // A process that was killed may have left a change that's visible, but not yet durable.
   io.sync(records_folder(folder))
@@ -91,22 +90,10 @@ fn refuse_twins(folder: Path, entries: [Entry]) {
   }
 }
 
-pub fn records_folder(folder: Path) -> Path { "{folder}/records" }
-
-fn file_name(number: Int) -> Text { "{number.zero_pad(6)}.json" }
-
-// Returns none if that isn't the name of a record's file.
-pub fn record_number(name: Str) -> Int? {
-  number = try u32.of(try name.trim_suffix(".json").to_int())
-  if file_name(number) == name { number } else { none }
-}
-
-fn record_file(folder: Path, number: Int) -> Path { "{folder}/records/{file_name(number)}" }
-
 fn read_entry(folder: Path, name: Str) -> Entry {
   // The record is the one that's in the file that `record_file` gives for its number.
   claim if succeeds {
-    file_name(result.number) == name
+    record_name(result.number) == name
       and (last io.read(from, _) returned contents
         and from == record_file(folder, result.number)
         and last json.decode_saved<Record>(source) returned saved
@@ -115,7 +102,7 @@ fn read_entry(folder: Path, name: Str) -> Entry {
         and result.record.script == saved.script.without_unclear_tables())
   }
 
-  path: Path = "{folder}/records/{name}"
+  path: Path = "{records_folder(folder)}/{name}"
   if record_number(name) is some(number) {
     record = json.decode_saved<Record>(io.read(path)) catch json.Error(e) {
       fail Damaged { file: path.display(), reason: "{e}" }

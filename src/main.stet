@@ -8,6 +8,7 @@ import ./command { RollbackCode, UserCommand }
 import ./follow { Outcome, Retries, Setup }
 import ./ledger { Damaged, Ledger, Presence }
 import ./output { complain }
+import ./own_files
 import ./requests { Refused }
 import ./script { Malformed }
 import ./watcher
@@ -123,7 +124,7 @@ fn sync(setup: Setup) -> u8 {
 
 fn run(options: Options) -> u8 {
   scripts: Path = options.scripts?.path() else "migrations"
-  state: Path = options.state?.path() else "{ledger.default_folder}"
+  state: Path = options.state?.path() else "{own_files.default_state}"
   match options.action {
     :watch(following) =>
       follow.watch(following.setup(scripts, state), outcome => output.describe(outcome, state))

@@ -5,7 +5,7 @@ import shlex
 import system
 import ./approval
 import ./follow { Outcome }
-import ./ledger
+import ./own_files
 import ./plan { Reason, Step }
 
 // Flushes each line, so that it comes before whatever a command prints next.
@@ -21,7 +21,7 @@ pub fn complain(message: Str) { Log.line("instep: {system.unquoted_line(message)
 
 // The commands that this suggests can be pasted into a shell as they are.
 pub fn describe(outcome: Outcome, state: Path) {
-  instep = if state.display() == ledger.default_folder {
+  instep = if state.display() == own_files.default_state {
     "instep"
   } else {
     "instep --state={as_word(state.display())}"

@@ -2,8 +2,9 @@
 import io
 import ./approval
 import ./folder
-import ./ledger { Ledger, Presence, Uncertain, records_folder }
+import ./ledger { Ledger, Presence, Uncertain }
 import ./output { say }
+import ./own_files { records_folder }
 import ./plan
 import ./script { Script }
 import ./watcher

@@ -10,9 +10,9 @@ import system
 import tasks
 import unix { Change, Watch }
 import ./folder
-import ./ledger { records_folder }
 import ./open_files { OpenFiles }
 import ./output { say }
+import ./own_files { OwnFile, records_folder }
 import ./previous
 import ./script { Malformed, Script }
 
@@ -20,10 +20,6 @@ const listing_interval = 1s
 
 // How long to wait for another watcher that may be on its way out.
 pub const exit_wait = 1s
-
-// Two files among the records. A watcher locks the first, and wakes while the second exists.
-const lock_name = ".instep-lock"
-const wake_name = ".instep-wake"
 
 pub table Problem | message: Str {
   already_running | "another instep is already following this database"
@@ -39,7 +35,7 @@ data Listed { name: Text, stat: io.Stat, changed: system.FileTime }
 
 pub type Watcher {
   scripts: Path,
-  records: Path,
+  state: Path,
   quiet_time: Duration,
   inotify: unix.Watcher,
   lock: io.Lock,
@@ -65,7 +61,7 @@ pub type Watcher {
 // Has a running watcher look at the ledger again. Call it under the ledger's lock and before the
 // change, so that a crash can't come between the change and the news of it.
 pub fn wake(state: Path) {
-  io.save("{records_folder(state)}/{wake_name}", "", durable: false)
+  io.save(OwnFile.wake.path(state), "", durable: false)
   previous.wake_watcher(state)
 }
 
@@ -73,7 +69,7 @@ pub fn Watcher.new(scripts: Path, state: Path, quiet_time: Duration) -> Watcher 
   records = records_folder(state)
 
   // Two watchers on different folders would keep undoing each other's work.
-  lock = io.lock("{records}/{lock_name}", exit_wait) catch io.Error { reason: :busy, .. } {
+  lock = io.lock(OwnFile.lock.path(state), exit_wait) catch io.Error { reason: :busy, .. } {
     fail Problem.already_running
   }
 
@@ -90,7 +86,7 @@ pub fn Watcher.new(scripts: Path, state: Path, quiet_time: Duration) -> Watcher 
   now = Clock.monotonic()
   var watcher = Watcher {
     scripts,
-    records,
+    state,
     quiet_time,
     inotify,
     lock,
@@ -200,7 +196,7 @@ fn Watcher.is_open(self, name: Str) -> Bool {
 
 // Waits until a script changes, `wake` is called or the task is canceled.
 pub fn Watcher.wait_for_news(edit self) {
-  while not (@is_changed or tasks.is_canceled() or io.exists("{@records}/{wake_name}")) {
+  while not (@is_changed or tasks.is_canceled() or io.exists(OwnFile.wake.path(@state))) {
     @poll(listing_interval)
   }
 }
@@ -214,7 +210,7 @@ pub fn Watcher.wait_for_save(edit self) -> Bool {
 }
 
 // Call this under the ledger's lock, when each `wake` so far is for a change that the ledger has.
-pub fn Watcher.forget_wake(self) { io.remove("{@records}/{wake_name}", durable: false) }
+pub fn Watcher.forget_wake(self) { io.remove(OwnFile.wake.path(@state), durable: false) }
 
 // Whether the last snapshot is out of date.
 pub fn Watcher.has_changed(edit self) -> Bool {
@@ -233,8 +229,8 @@ pub fn Watcher.has_changed(edit self) -> Bool {
 // looks. So this puts an event of its own at the end of the queue, and reads until that comes out.
 fn Watcher.read_up_to_now(edit self) {
   @marker_count += 1
-  name = ".instep-marker-{@marker_count}"
-  marker: Path = "{@records}/{name}"
+  name = "{OwnFile.marker.file_name}-{@marker_count}"
+  marker: Path = "{records_folder(@state)}/{name}"
   _ = io.open_to_write(marker, durable: false) catch io.Error { reason: :missing, .. } {
     fail Problem.state_removed
   }
@@ -304,7 +300,7 @@ fn Watcher.poll(edit self, wait: Duration) {
 
 // No event says that a folder above the records was moved.
 fn Watcher.is_lock_in_place(self) -> Bool {
-  found = file_details.metadata("{@records}/{lock_name}", true) else return false
+  found = file_details.metadata(OwnFile.lock.path(@state), true) else return false
   found.is_same_file(file_details.metadata_of(@lock.file))
 }
 

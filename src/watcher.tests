@@ -100,7 +100,7 @@ test "a change is noticed at once, even if it isn't in the first read or the tas
   other = Change { id: watcher.records_watch, kind: :written, name: copy "000001.json".bytes }
   for _ in 0..each(0, 3) { Watch.read.answer_next(each(:ok([other]), :timed_out)) }
   expect tasks.limit_waits(each(0s, 1m), () => watcher.has_changed())
-  expect io.list_names("state/records") == [lock_name]
+  expect io.list_names("state/records") == [".instep-lock"]
 }
 
 type Edit =
@@ -375,7 +375,7 @@ test "a watcher stops once its state is removed, moved or replaced" {
   if each(false, true) { io.remove_tree(folder) } else { io.rename(folder, "previous") }
   if each(false, true) {
     io.make_folders("state/records")
-    io.save("state/records/{lock_name}", "")
+    io.save("state/records/.instep-lock", "")
   }
 
   expect tasks.limit_waits(2s, () => watcher.wait_for_news()) fails :state_removed
