@@ -6,7 +6,7 @@ import ./gitignore
 import ./ledger { Damaged, Ledger, Uncertain }
 import ./output { say }
 import ./plan { Direction, Reason, Step }
-import ./previous
+import ./flat_layout
 import ./privacy
 import ./script { Script }
 import ./watcher { Snapshot, Watcher }
@@ -61,8 +61,11 @@ pub fn watch(setup: Setup, report: fn(Outcome)) {
 fn start(setup: Setup) -> Watcher {
   ledger.create_if_missing(setup.state)
   privacy.protect_copies(setup.state)
-  if previous.is_watching(setup.state, watcher.exit_wait) { fail watcher.Problem.already_running }
-  previous.remove_leftovers(setup.state)
+  if flat_layout.is_watching(setup.state, watcher.exit_wait) {
+    fail watcher.Problem.already_running
+  }
+
+  flat_layout.remove_leftovers(setup.state)
   gitignore.hide_records(setup.state) catch Damaged(damage) {
     approval.abandon_plan(setup.state)
     fail damage

@@ -13,7 +13,7 @@ import ./folder
 import ./open_files { OpenFiles }
 import ./output { say }
 import ./own_files { OwnFile, records_folder }
-import ./previous
+import ./flat_layout
 import ./script { Malformed, Script }
 
 const listing_interval = 1s
@@ -62,7 +62,7 @@ pub type Watcher {
 // change, so that a crash can't come between the change and the news of it.
 pub fn wake(state: Path) {
   io.save(OwnFile.wake.path(state), "", durable: false)
-  previous.wake_watcher(state)
+  flat_layout.wake_watcher(state)
 }
 
 pub fn Watcher.new(scripts: Path, state: Path, quiet_time: Duration) -> Watcher {

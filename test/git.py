@@ -68,7 +68,7 @@ def git_cannot_bring_back_an_approval_that_has_been_used(project):
 
 
 @check
-def git_sees_the_users_files_but_not_what_the_previous_version_left(project):
+def git_sees_the_users_files_but_not_what_the_flat_layout_left(project):
     project.write("db/.gitignore", "*.log\n")
     project.write("db/app.log", "mine\n")
     project.write("db/notes.txt", "mine\n")
@@ -80,7 +80,7 @@ def git_sees_the_users_files_but_not_what_the_previous_version_left(project):
 
 
 @check
-def a_watcher_of_the_previous_version_keeps_its_files_and_hears_of_an_approval(project):
+def a_watcher_of_the_flat_layout_keeps_its_files_and_hears_of_an_approval(project):
     project.write_script("1", "true", marks=["up"])
     paused = sync(project, "--state db", code=3)
     with open(project / "db/watcher.lock", "w") as lock:

@@ -99,7 +99,7 @@ test "a folder named records that's the user's own is refused, and left as it wa
   })
 }
 
-test "git is offered nothing that the previous version left, and its .gitignore stays" {
+test "git is offered nothing that the flat layout left, and its .gitignore stays" {
   with_tool(() => {
     write_file("migrations/README", "")
     write_file("db/records/.gitignore", "*\n")
@@ -120,7 +120,7 @@ test "git is offered nothing that the previous version left, and its .gitignore 
   })
 }
 
-test "a file that the previous version can't have left is kept, though it has the name of one" {
+test "a file that the flat layout can't have left is kept, though it has the name of one" {
   with_tool(() => {
     write_file("migrations/README", "")
     has_lock = each(false, true)
