@@ -354,7 +354,7 @@ fn try_again(setup: Setup, edit ledger: Ledger, step: Step) -> Failure? {
 
   if not ledger.is_in_place() { fail watcher.Problem.state_removed }
 
-  // A failed undo kept its mark through the wait, though its script is still applied.
+  // A failed undo kept its doubt through the wait, though its script is still applied.
   if step.direction is :undo { ledger.conclude(:applied) }
   prove ledger.recorded() == old ledger.recorded()
 
@@ -363,7 +363,7 @@ fn try_again(setup: Setup, edit ledger: Ledger, step: Step) -> Failure? {
 
 // Returns none if the step was done.
 fn try_step(setup: Setup, edit ledger: Ledger, step: Step) -> Failure? {
-  // The mark is only lifted once the command has ended, and as its verdict says.
+  // The doubt is only lifted once the command has ended, and as its verdict says.
   claim before judge(judged, direction, codes) {
     (last command.run returned ended and ended == judged)
       and direction == step.direction

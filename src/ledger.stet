@@ -12,7 +12,7 @@ import ./script { Script, are_related }
 pub data Record { script: Script, doubt: Doubt? = none }
 pub Record is Json { is_saved = true }
 
-// A step was begun on the script, and isn't known to have finished.
+// A step was begun on the script, and isn't known to have finished, so it's uncertain.
 pub data Doubt { direction: Direction, reason: Text }
 
 pub data Uncertain { step: Step, reason: Text }
@@ -171,12 +171,12 @@ pub fn Ledger.save_undo_marks(edit self, wanted: [Script]) {
   }
 }
 
-// Marks a step as uncertain before it runs, so that a crash needs no handling of its own.
+// Saves a doubt about a step before it runs, so that a crash needs no handling of its own.
 pub fn Ledger.begin(edit self, step: Step) {
   require @entries.all(entry => entry.record.doubt is none)
   require step.direction is :apply or can_undo(@entries, step.script)
 
-  // The one change to the disk is the save of the step's own record, with its script and its mark.
+  // The one change to the disk is the save of the step's own record, with its script and its doubt.
   claim never uses files except [io.save]
   claim io.save.calls.size <= 1
   claim if succeeds {
@@ -256,7 +256,7 @@ pub fn Ledger.explain(edit self, reason: Str) {
 
 // Ends the uncertainty, once it's known what the database has.
 pub fn Ledger.conclude(edit self, presence: Presence) {
-  // The one change to the disk is to the uncertain record, which loses its mark or is removed.
+  // The one change to the disk is to the uncertain record, which loses its doubt or is removed.
   claim never uses files except [io.save, io.remove]
   claim io.save.calls.size + io.remove.calls.size <= 1
   claim if succeeds {

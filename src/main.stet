@@ -16,12 +16,12 @@ import ./watcher
 // `command.run` is the only way to the database, so the claims below cover every step.
 claim never uses programs except [command.run]
 
-// Each run of a step has its own mark in the ledger, which was saved first.
+// Each run of a step has its own doubt in the ledger, which was saved first.
 claim before command.run(_, _, step) inside follow.try_step {
   (last Ledger.begin(_, begun) returned _ and begun == step) and command.run never called
 }
 
-// Only the step's own ending or the user can lift that mark.
+// Only the step's own ending or the user can lift that doubt.
 claim never uses Ledger.conclude except [follow.take_step, requests.resolve]
 
 // No step runs if the ledger had an uncertain one when the pass began.

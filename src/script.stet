@@ -15,6 +15,7 @@ pub data Script {
   down: Section,
 }
 
+// A *mark* is the words `loses data` after a section's title.
 pub data Section { instructions: Text, loses_data: Bool = false }
 
 // If this is true of two scripts, the later one depends on the earlier.
@@ -201,7 +202,7 @@ fn is_plain_name(name: Str) -> Bool {
 }
 
 fn is_name_char(char: Char) -> Bool {
-  is_mark = unicode.category(char) is :nonspacing_mark | :spacing_mark
-  (char is '_' | '$' or unicode.is_letter(char) or unicode.is_digit(char) or is_mark)
+  is_combining = unicode.category(char) is :nonspacing_mark | :spacing_mark
+  (char is '_' | '$' or unicode.is_letter(char) or unicode.is_digit(char) or is_combining)
     and not unicode.is_default_ignorable(char)
 }

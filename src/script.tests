@@ -62,10 +62,10 @@ test "a word that isn't a table's name is refused" {
 }
 
 test "no punctuation around a table's name makes it pass for another table" {
-  var marks: List<Text> = [""]
-  for mark in " !\"#%&'()*+,-./:;<=>?@[\\]^`\{|}~".chars { marks.push("{mark}") }
-  for before in marks {
-    for after in marks {
+  var signs: List<Text> = [""]
+  for sign in " !\"#%&'()*+,-./:;<=>?@[\\]^`\{|}~".chars { signs.push("{sign}") }
+  for before in signs {
+    for after in signs {
       declared = "{before}orders{after}"
       expect (tables_in(declared) catch _ { continue }) == ["orders"]
     }
