@@ -2,11 +2,12 @@
 import tasks
 import ./approval
 import ./command { Ending, RollbackCode, UserCommand }
+import ./flat_layout
 import ./gitignore
 import ./ledger { Damaged, Ledger, Uncertain }
+import ./outcome { Outcome }
 import ./output { say }
-import ./plan { Direction, Reason, Step }
-import ./flat_layout
+import ./plan { Direction, Step }
 import ./privacy
 import ./script { Script }
 import ./watcher { Snapshot, Watcher }
@@ -23,15 +24,6 @@ pub data Setup {
 pub type Retries = Int where 0 <= it <= 100
 
 const retry_delay = 1s
-
-// How a pass over the folder ended.
-pub type Outcome =
-  | in_step(script_count: Size)
-  | paused(Step)
-  | plan_paused(steps: List<Step>, reasons: List<Reason>)
-  | uncertain(Uncertain)
-  | unreadable(Text)
-  | not_done(Step, reason: Text)  // The step failed, and left the database as it was.
 
 // Returns none if the task is canceled.
 pub fn sync(setup: Setup) -> Outcome? {

@@ -5,8 +5,9 @@ import sockets
 import system
 import ./approval
 import ./command { RollbackCode, UserCommand }
-import ./follow { Outcome, Retries, Setup }
+import ./follow { Retries, Setup }
 import ./ledger { Damaged, Ledger, Presence }
+import ./outcome { Outcome }
 import ./output { complain }
 import ./own_files
 import ./requests { Refused }

@@ -4,7 +4,7 @@ import printf
 import shlex
 import system
 import ./approval
-import ./follow { Outcome }
+import ./outcome { Outcome }
 import ./own_files
 import ./plan { Reason, Step }
 

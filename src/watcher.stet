@@ -9,11 +9,11 @@ import io
 import system
 import tasks
 import unix { Change, Watch }
+import ./flat_layout
 import ./folder
 import ./open_files { OpenFiles }
 import ./output { say }
 import ./own_files { OwnFile, records_folder }
-import ./flat_layout
 import ./script { Malformed, Script }
 
 const listing_interval = 1s
