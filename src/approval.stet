@@ -77,10 +77,18 @@ pub fn collect(ledger: Ledger) -> Request? {
   if pause.is_approved { pause.request() } else { none }
 }
 
-// Ends a plan's pause and any approval of it, for when the ledger can't be opened. That's safe
-// without the lock, since it can only take an approval away.
-pub fn abandon_plan(state: Path) {
-  if read_pause(state)?.plan is not none { io.remove(pause_file(state)) }
+// Runs work that has to come before `collect`. If it finds the state folder damaged, nothing can be
+// planned, so this ends a plan's pause and any approval of it, which would otherwise count once the
+// damage was mended. That's safe without the ledger's lock, since it can only take an approval
+// away.
+pub inline fn abandon_plan_on_damage<T>(
+  state: Path,
+  work: fn() -> T fails Damaged | io.Error,
+) -> T {
+  work() catch Damaged(damage) {
+    if read_pause(state)?.plan is not none { io.remove(pause_file(state)) }
+    fail damage
+  }
 }
 
 // It's among the records, which git ignores, so that a checkout can't bring an approval back.

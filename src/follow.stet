@@ -4,7 +4,7 @@ import ./approval
 import ./command { Ending, RollbackCode, UserCommand }
 import ./flat_layout
 import ./gitignore
-import ./ledger { Damaged, Ledger, Uncertain }
+import ./ledger { Ledger, Uncertain }
 import ./outcome { Outcome }
 import ./output { say }
 import ./plan { Direction, Step }
@@ -58,11 +58,7 @@ fn start(setup: Setup) -> Watcher {
   }
 
   flat_layout.remove_leftovers(setup.state)
-  gitignore.hide_records(setup.state) catch Damaged(damage) {
-    approval.abandon_plan(setup.state)
-    fail damage
-  }
-
+  approval.abandon_plan_on_damage(setup.state, () => gitignore.hide_records(setup.state))
   Watcher(setup.scripts, setup.state, setup.quiet_time)
 }
 
@@ -172,10 +168,7 @@ fn run_pass(setup: Setup, snapshot: Snapshot, edit watcher: Watcher) -> Outcome?
       and after command.run returned _ { Watcher.list_folder returned _ }
   }
 
-  var ledger = Ledger.open(setup.state, forever) catch Damaged(damage) {
-    approval.abandon_plan(setup.state)
-    fail damage
-  }
+  var ledger = approval.abandon_plan_on_damage(setup.state, () => Ledger.open(setup.state, forever))
 
   // This pass acts on every answer so far, so none of them calls for another.
   watcher.forget_wake()
