@@ -5,7 +5,7 @@ import ./folder
 import ./ledger { Ledger, Presence, Uncertain }
 import ./output { say }
 import ./own_files { records_folder }
-import ./plan
+import ./plan { Step }
 import ./script { Script }
 import ./watcher
 
@@ -17,24 +17,41 @@ fn open_ledger(state: Path) -> Ledger {
   }
 }
 
-// Returns what's applied and what's uncertain. With no state folder there's nothing, and none is
-// made.
-fn read_ledger(state: Path) -> (List<Script>, Uncertain?) {
-  if not io.exists(records_folder(state)) { return ([], none) }
+// What the ledger has. The scripts include one that's uncertain.
+data Recorded { scripts: List<Script> = [], uncertain: Uncertain? = none }
+
+// With no state folder there's nothing, and none is made.
+fn read_ledger(state: Path) -> Recorded {
+  if not io.exists(records_folder(state)) { return Recorded {} }
   ledger = open_ledger(state)
-  (ledger.scripts(), ledger.uncertain())
+  Recorded { scripts: ledger.scripts(), uncertain: ledger.uncertain() }
+}
+
+// The steps that a pass would plan now, and what it would plan them from.
+data Preview { applied: List<Script>, wanted: List<Script>, steps: List<Step> }
+
+// There's no plan until it's known what the database has. So if a step is uncertain, this reports
+// that and returns none.
+fn preview(take recorded: Recorded, scripts: Path, state: Path) -> Preview? {
+  if recorded.uncertain is some(found) {
+    output.describe(:uncertain(found), state)
+    return none
+  }
+
+  wanted = folder.read_scripts(scripts)
+  applied = plan.with_undo_marks(recorded.scripts, wanted)
+  steps = plan.steps(applied, wanted)
+  Preview { applied, wanted, steps }
 }
 
 pub fn status(scripts: Path, state: Path) {
-  (applied, uncertain) = read_ledger(state)
-  for script in applied {
-    if uncertain?.step.script != script { say("applied: {script.name}") }
+  recorded = read_ledger(state)
+  for script in recorded.scripts {
+    if recorded.uncertain?.step.script != script { say("applied: {script.name}") }
   }
 
-  // There's no plan until it's known what the database has.
-  if uncertain is some(found) { return output.describe(:uncertain(found), state) }
-  wanted = folder.read_scripts(scripts)
-  for step in plan.steps(plan.with_undo_marks(applied, wanted), wanted) {
+  planned = preview(recorded, scripts, state) else return
+  for step in planned.steps {
     mark = if step.section().loses_data {
       " (loses data, code {approval.code_of(step)})"
     } else {
@@ -53,18 +70,10 @@ pub fn list_plan(scripts: Path, state: Path) -> Prospect {
   claim never uses programs
   claim never uses files except [files.read, io.lock, io.sync]
 
-  (saved, uncertain) = read_ledger(state)
-  if uncertain is some(found) {
-    output.describe(:uncertain(found), state)
-    return :uncertain
-  }
-
-  wanted = folder.read_scripts(scripts)
-  applied = plan.with_undo_marks(saved, wanted)
-  planned = plan.steps(applied, wanted)
-  if planned.is_empty() { say("nothing to do") }
-  output.list_steps(planned, plan.reasons(applied, wanted))
-  if plan.loses_data(planned) { :loses_data } else { :harmless }
+  planned = preview(read_ledger(state), scripts, state) else return :uncertain
+  if planned.steps.is_empty() { say("nothing to do") }
+  output.list_steps(planned.steps, plan.reasons(planned.applied, planned.wanted))
+  if plan.loses_data(planned.steps) { :loses_data } else { :harmless }
 }
 
 pub fn show(state: Path, name: Str) {

@@ -64,6 +64,19 @@ test "a missing folder or a malformed script is an error" {
   })
 }
 
+test "status lists what's applied before it reports a malformed script" {
+  with_tool(() => {
+    write_script("1", making("a1"))
+    expect run_command("sync db").exit_code == 0
+    write_file("migrations/2.sql", "")
+    expect run_command("status") == CommandResult {
+      exit_code: 1,
+      stdout: "applied: 1.sql\n",
+      stderr: "instep: 2.sql: there's no `--! up` section\n",
+    }
+  })
+}
+
 test "nothing is undone while a script is malformed, or the folder is missing" {
   with_tool(() => {
     write_script("1", making("a1"))
