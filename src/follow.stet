@@ -7,7 +7,7 @@ import ./gitignore
 import ./ledger { Ledger, Uncertain }
 import ./outcome { Outcome }
 import ./output { say }
-import ./plan { Direction, Step }
+import ./plan { Step }
 import ./privacy
 import ./script { Script }
 import ./watcher { Snapshot, Watcher }
@@ -288,18 +288,19 @@ fn take_step(
   var failure = try tasks.uncanceled(forever, () => try_step(setup, edit ledger, step))
   for retry in 1..=retries {
     invariant command.run.calls.size == retry and success_count() == 0
-    invariant last command.run returned ending and ending == failure.ending
-    invariant if was_rolled_back(failure.ending, setup) {
+    invariant if failure.verdict is :rolled_back(_) {
       every command.run returned ending { was_rolled_back(ending, setup) }
     }
 
-    invariant is_recorded(setup, step, failure, old ledger.recorded(), ledger.recorded())
+    invariant last command.run returned ending
+      and (failure.verdict is :rolled_back(_)) == was_rolled_back(ending, setup)
+    invariant is_recorded(step, failure, old ledger.recorded(), ledger.recorded())
 
     // After any other failure, the command can't be started or the step may be half done.
-    code = rollback_code(failure.ending, setup.command.rollback_codes) else break
+    :rolled_back(reason) = failure.verdict else break
     if is_interrupted(edit watcher) { break }
 
-    say("retry {retry} of {retries}: {exit_reason(code)}")
+    say("retry {retry} of {retries}: {reason}")
     _ = tasks.sleep(retry_delay)
     if is_interrupted(edit watcher) { break }
 
@@ -310,20 +311,13 @@ fn take_step(
 }
 
 // A try that didn't do its step. The ledger already has the outcome, in case it's the last.
-data Failure { ending: Ending, outcome: Outcome }
+data Failure { verdict: Verdict, outcome: Outcome }
 
 // Whether a try left the ledger with what it did, or as it was if it did nothing.
-spec fn is_recorded(
-  setup: Setup,
-  step: Step,
-  failed: Failure?,
-  was: [Script],
-  now: [Script],
-) -> Bool {
+spec fn is_recorded(step: Step, failed: Failure?, was: [Script], now: [Script]) -> Bool {
   match failed {
     none => now == plan.after_step(was, step)
-    some(failure) => if failure.outcome is :not_done(_, _)
-        or was_rolled_back(failure.ending, setup) {
+    some(failure) => if failure.outcome is :not_done(_, _) or failure.verdict is :rolled_back(_) {
       now == was
     } else {
       true
@@ -334,7 +328,7 @@ spec fn is_recorded(
 // Follows a try that was rolled back.
 fn try_again(setup: Setup, edit ledger: Ledger, step: Step) -> Failure? {
   claim if succeeds {
-    is_recorded(setup, step, result, old ledger.recorded(), ledger.recorded())
+    is_recorded(step, result, old ledger.recorded(), ledger.recorded())
   }
 
   if not ledger.is_in_place() { fail watcher.Problem.state_removed }
@@ -349,20 +343,19 @@ fn try_again(setup: Setup, edit ledger: Ledger, step: Step) -> Failure? {
 // Returns none if the step was done.
 fn try_step(setup: Setup, edit ledger: Ledger, step: Step) -> Failure? {
   // The doubt is only lifted once the command has ended, and as its verdict says.
-  claim before judge(judged, direction, codes) {
-    (last command.run returned ended and ended == judged)
-      and direction == step.direction
-      and codes == setup.command.rollback_codes
+  claim before judge(judged, codes) {
+    (last command.run returned ended and ended == judged) and codes == setup.command.rollback_codes
   }
 
   claim before Ledger.conclude(_, presence) {
     last judge returned verdict
       and verdict is not :uncertain(_)
+      and (step.direction is :apply or verdict is not :rolled_back(_))
       and (presence is :applied) == ((verdict is :done) == (step.direction is :apply))
   }
 
   claim if succeeds {
-    is_recorded(setup, step, result, old ledger.recorded(), ledger.recorded())
+    is_recorded(step, result, old ledger.recorded(), ledger.recorded())
   }
 
   say(step.title())
@@ -373,48 +366,47 @@ fn try_step(setup: Setup, edit ledger: Ledger, step: Step) -> Failure? {
 
   // A step can take long enough for the user to start again, with a new database and a new ledger.
   if not ledger.is_in_place() { fail watcher.Problem.state_removed }
-  match judge(ending, step.direction, setup.command.rollback_codes) {
-    :done => {
+  verdict = judge(ending, setup.command.rollback_codes)
+
+  // An undo whose last try fails is left to the user even if it was rolled back, because no edit
+  // can mend the saved instructions, and resolving the step is the only way past them.
+  match (verdict, step.direction) {
+    (:done, _) => {
       ledger.conclude(if step.direction is :apply { :applied } else { :undone })
       none
     }
-    :not_done(reason) => {
+    (:not_started(reason), _) | (:rolled_back(reason), :apply) => {
       ledger.conclude(if step.direction is :apply { :undone } else { :applied })
-      Failure { ending, outcome: :not_done(step, reason) }
+      Failure { verdict, outcome: :not_done(step, reason) }
     }
-    :uncertain(reason) => {
+    (:uncertain(reason), _) | (:rolled_back(reason), :undo) => {
       ledger.explain(reason)
-      Failure { ending, outcome: :uncertain(Uncertain { step, reason }) }
+      Failure { verdict, outcome: :uncertain(Uncertain { step, reason }) }
     }
   }
 }
 
-type Verdict = done | not_done(Text) | uncertain(Text)
+// What a try did to the database, and why if it didn't do its step.
+type Verdict = done | not_started(Text) | rolled_back(Text) | uncertain(Text)
 
-// An undo whose last try fails is left to the user even if it was rolled back, because no edit can
-// mend the saved instructions, and resolving the step is the only way past them.
-fn judge(ending: Ending, direction: Direction, rollback_codes: [RollbackCode]) -> Verdict {
+fn judge(ending: Ending, rollback_codes: [RollbackCode]) -> Verdict {
   claim (result is :done) == (ending is :exited(0))
 
   // A step can only be tried again unasked if it never started, or the command said it rolled back.
-  claim if result is :not_done(_) {
-    ending is :not_started(_) or any code in rollback_codes { ending == :exited(code) }
-  }
+  claim (result is :not_started(_)) == (ending is :not_started(_))
+  claim (result is :rolled_back(_)) == any code in rollback_codes { ending == :exited(code) }
 
   match ending {
     :exited(0) => :done
-    :exited(code) if direction is :apply and rollback_code(ending, rollback_codes) is not none =>
-      :not_done(exit_reason(code))
-    :exited(code) => :uncertain(exit_reason(code))
-    :not_started(reason) => :not_done(reason)
+    :exited(code) => {
+      reason = "the command exited with {code}"
+      if rollback_codes.any(listed => listed == code) {
+        :rolled_back(reason)
+      } else {
+        :uncertain(reason)
+      }
+    }
+    :not_started(reason) => :not_started(reason)
     :cut_short(reason) => :uncertain(reason)
   }
 }
-
-// Returns none unless the command said that it failed and changed nothing.
-fn rollback_code(ending: Ending, rollback_codes: [RollbackCode]) -> Int? {
-  :exited(code) = ending else return none
-  if rollback_codes.any(listed => listed == code) { code } else { none }
-}
-
-fn exit_reason(code: Int) -> Text { "the command exited with {code}" }
