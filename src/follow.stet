@@ -10,7 +10,9 @@ import ./output { say }
 import ./plan { Step }
 import ./privacy
 import ./script { Script }
+import ./wake
 import ./watcher { Snapshot, Watcher }
+import ./watcher_lock { Problem }
 
 pub data Setup {
   scripts: Path,
@@ -53,9 +55,7 @@ pub fn watch(setup: Setup, report: fn(Outcome)) {
 fn start(setup: Setup) -> Watcher {
   ledger.create_if_missing(setup.state)
   privacy.protect_copies(setup.state)
-  if flat_layout.is_watching(setup.state, watcher.exit_wait) {
-    fail watcher.Problem.already_running
-  }
+  if flat_layout.is_watching(setup.state, watcher_lock.exit_wait) { fail Problem.already_running }
 
   flat_layout.remove_leftovers(setup.state)
   approval.abandon_plan_on_damage(setup.state, () => gitignore.hide_records(setup.state))
@@ -171,7 +171,7 @@ fn run_pass(setup: Setup, snapshot: Snapshot, edit watcher: Watcher) -> Outcome?
   var ledger = approval.abandon_plan_on_damage(setup.state, () => Ledger.open(setup.state, forever))
 
   // This pass acts on every answer so far, so none of them calls for another.
-  watcher.forget_wake()
+  wake.forget(setup.state)
   approved = approval.collect(ledger)
   if ledger.uncertain() is some(uncertain) { return :uncertain(uncertain) }
   wanted = match snapshot {
@@ -331,7 +331,7 @@ fn try_again(setup: Setup, edit ledger: Ledger, step: Step) -> Failure? {
     is_recorded(step, result, old ledger.recorded(), ledger.recorded())
   }
 
-  if not ledger.is_in_place() { fail watcher.Problem.state_removed }
+  if not ledger.is_in_place() { fail Problem.state_removed }
 
   // A failed undo kept its doubt through the wait, though its script is still applied.
   if step.direction is :undo { ledger.conclude(:applied) }
@@ -365,7 +365,7 @@ fn try_step(setup: Setup, edit ledger: Ledger, step: Step) -> Failure? {
   ending = command.run(setup.command, ledger, step)
 
   // A step can take long enough for the user to start again, with a new database and a new ledger.
-  if not ledger.is_in_place() { fail watcher.Problem.state_removed }
+  if not ledger.is_in_place() { fail Problem.state_removed }
   verdict = judge(ending, setup.command.rollback_codes)
 
   // An undo whose last try fails is left to the user even if it was rolled back, because no edit

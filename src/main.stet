@@ -13,6 +13,7 @@ import ./own_files
 import ./requests { Refused }
 import ./script { Malformed }
 import ./watcher
+import ./watcher_lock
 
 // `command.run` is the only way to the database, so the claims below cover every step.
 claim never uses programs except [command.run]
@@ -152,7 +153,7 @@ fn run_and_report(options: Options) -> u8 {
       Malformed(e) => e.message()
       Damaged(e) => "{e.file} is damaged: {e.reason}"
       Refused(e) => e.message
-      watcher.Problem(problem) => problem.message
+      watcher_lock.Problem(problem) => problem.message
     }
 
     complain(message)

@@ -7,7 +7,7 @@ import ./output { say }
 import ./own_files { records_folder }
 import ./plan { Step }
 import ./script { Script }
-import ./watcher
+import ./wake
 
 pub data Refused { message: Text }
 
@@ -94,7 +94,7 @@ pub fn approve(state: Path, code: Str) {
   ledger = open_ledger(state)
   request = approval.paused_request(ledger, code)
     else fail Refused { message: "no step with the code {code} is waiting for approval" }
-  watcher.wake(state)
+  wake.send(state)
   approval.grant(ledger, request)
   say("approved: {request.title()}")
 }
@@ -112,7 +112,7 @@ pub fn resolve(state: Path, name: Str, presence: Presence) {
     fail Refused { message: "{name} isn't uncertain" }
   }
 
-  watcher.wake(state)
+  wake.send(state)
   ledger.conclude(presence)
   say("resolved: {name} is {presence.name}")
 }

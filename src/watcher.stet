@@ -9,22 +9,15 @@ import io
 import system
 import tasks
 import unix { Change, Watch }
-import ./flat_layout
 import ./folder
 import ./open_files { OpenFiles }
 import ./output { say }
 import ./own_files { OwnFile, records_folder }
 import ./script { Malformed, Script }
+import ./wake
+import ./watcher_lock { Problem, WatcherLock }
 
 const listing_interval = 1s
-
-// How long to wait for another watcher that may be on its way out.
-pub const exit_wait = 1s
-
-pub table Problem | message: Str {
-  already_running | "another instep is already following this database"
-  state_removed   | "the state folder was removed, so it's no longer known what's applied"
-}
 
 // What the folder held once it had settled.
 pub type Snapshot = scripts(List<Script>) | unreadable(Text)
@@ -38,7 +31,7 @@ pub type Watcher {
   state: Path,
   quiet_time: Duration,
   inotify: unix.Watcher,
-  lock: io.Lock,
+  lock: WatcherLock,
   records_watch: Int,
   scripts_watch: Int? = none,
   listing: List<Listed>? = none,  // This is none if the folder can't be listed.
@@ -58,26 +51,15 @@ pub type Watcher {
     if old @is_changed { @is_changed }
   }
 
-// Has a running watcher look at the ledger again. Call it under the ledger's lock and before the
-// change, so that a crash can't come between the change and the news of it.
-pub fn wake(state: Path) {
-  io.save(OwnFile.wake.path(state), "", durable: false)
-  flat_layout.wake_watcher(state)
-}
-
 pub fn Watcher.new(scripts: Path, state: Path, quiet_time: Duration) -> Watcher {
-  records = records_folder(state)
-
-  // Two watchers on different folders would keep undoing each other's work.
-  lock = io.lock(OwnFile.lock.path(state), exit_wait) catch io.Error { reason: :busy, .. } {
-    fail Problem.already_running
-  }
-
+  lock = WatcherLock(state)
   inotify = match Watch.open() {
     :ok(opened) => opened
     :failed(reason) => fail io.error(scripts, reason)
   }
 
+  // This watch also ends a wait when the wake file is made.
+  records = records_folder(state)
   records_watch = match Watch.add(inotify, records) {
     :ok(id) => id
     :failed(reason) => fail io.error(records, reason)
@@ -194,9 +176,9 @@ fn Watcher.is_open(self, name: Str) -> Bool {
   answer else @open_files.names.has(name)
 }
 
-// Waits until a script changes, `wake` is called or the task is canceled.
+// Waits until a script changes, the watcher is woken or the task is canceled.
 pub fn Watcher.wait_for_news(edit self) {
-  while not (@is_changed or tasks.is_canceled() or io.exists(OwnFile.wake.path(@state))) {
+  while not (@is_changed or tasks.is_canceled() or wake.is_pending(@state)) {
     @poll(listing_interval)
   }
 }
@@ -208,9 +190,6 @@ pub fn Watcher.wait_for_save(edit self) -> Bool {
   while not (@is_saved or tasks.is_canceled()) { @poll(listing_interval) }
   @is_saved
 }
-
-// Call this under the ledger's lock, when each `wake` so far is for a change that the ledger has.
-pub fn Watcher.forget_wake(self) { io.remove(OwnFile.wake.path(@state), durable: false) }
 
 // Whether the last snapshot is out of date.
 pub fn Watcher.has_changed(edit self) -> Bool {
@@ -278,7 +257,7 @@ fn Watcher.poll(edit self, wait: Duration) {
     :malformed => fail io.error(@scripts, :other)
   }
 
-  if not @is_lock_in_place() { fail Problem.state_removed }
+  if not @lock.is_in_place() { fail Problem.state_removed }
   for done, change in changes {
     invariant every at in 0..done {
       if is_news(changes[at], @scripts_watch) { @is_changed and Watcher.note_change called }
@@ -296,12 +275,6 @@ fn Watcher.poll(edit self, wait: Duration) {
   } else if @changed_at > @listed_at or Clock.monotonic() - @listed_at >= listing_interval {
     @list_folder()
   }
-}
-
-// No event says that a folder above the records was moved.
-fn Watcher.is_lock_in_place(self) -> Bool {
-  found = file_details.metadata(OwnFile.lock.path(@state), true) else return false
-  found.is_same_file(file_details.metadata_of(@lock.file))
 }
 
 // Whether an event is about a script or the whole folder.

@@ -209,7 +209,7 @@ fn Watcher.hears_news(edit self) -> Bool {
 test "lost events neither wake a watcher nor lose the user's answer" {
   var watcher = start()
   is_answered = each(false, true)
-  if is_answered { wake("state") }
+  if is_answered { wake.send("state") }
   watcher.lose_events()
   expect watcher.hears_news() == is_answered
 }
