@@ -4,15 +4,16 @@
 // is also listed regularly, for what inotify misses: a folder that comes back after it was removed,
 // a path that now leads somewhere else, a change made from another machine, or events that were
 // lost because writes to other files filled its queue.
-import file_details
 import io
 import system
 import tasks
 import unix { Change, Watch }
 import ./folder
+import ./listing { Listed, list_scripts }
+import ./marker { Marker }
 import ./open_files { OpenFiles }
 import ./output { say }
-import ./own_files { OwnFile, records_folder }
+import ./own_files { records_folder }
 import ./script { Malformed, Script }
 import ./wake
 import ./watcher_lock { Problem, WatcherLock }
@@ -21,10 +22,6 @@ const listing_interval = 1s
 
 // What the folder held once it had settled.
 pub type Snapshot = scripts(List<Script>) | unreadable(Text)
-
-// A script as a listing shows it. Linux moves `changed` on at every write or rename, and no program
-// can set it back.
-data Listed { name: Text, stat: io.Stat, changed: system.FileTime }
 
 pub type Watcher {
   scripts: Path,
@@ -39,8 +36,7 @@ pub type Watcher {
   changed_at: MonotonicTime,
   is_changed: Bool = true,  // since the last snapshot
   is_saved: Bool = false,   // whether that was more than, say, a new mode
-  marker_count: Int = 0,
-  awaited_marker: Text? = none,
+  marker: Marker = Marker(),
   open_files: OpenFiles = OpenFiles(),
 }
   // So if no change is found before a step's first try, no earlier save is left to earn it more.
@@ -205,21 +201,13 @@ pub fn Watcher.has_changed(edit self) -> Bool {
 }
 
 // One read may stop short of a change that's queued behind other events, or time out before it
-// looks. So this puts an event of its own at the end of the queue, and reads until that comes out.
+// looks. So this reads until a marker comes out.
 fn Watcher.read_up_to_now(edit self) {
-  @marker_count += 1
-  name = "{OwnFile.marker.file_name}-{@marker_count}"
-  marker: Path = "{records_folder(@state)}/{name}"
-  _ = io.open_to_write(marker, durable: false) catch io.Error { reason: :missing, .. } {
-    fail Problem.state_removed
-  }
-
-  io.remove(marker, durable: false)
-  @awaited_marker = name
+  @marker.send(@state)
 
   // If the marker doesn't come, the listing that falls due meanwhile has to do.
   deadline = Clock.monotonic() + listing_interval
-  while @awaited_marker is not none and not @is_changed and Clock.monotonic() < deadline {
+  while @marker.is_awaited() and not @is_changed and Clock.monotonic() < deadline {
     @poll(listing_interval)
   }
 }
@@ -270,7 +258,7 @@ fn Watcher.poll(edit self, wait: Duration) {
   // `touch` than to apply half of a script.
   if changes.any(change => change.kind is :events_lost) {
     @list_folder()
-    @awaited_marker = none   // It may be lost too, and the listing is newer.
+    @marker.stop_waiting()   // It may be lost too, and the listing is newer.
     @is_saved = @is_changed  // Only the events could tell a new mode from a `cp -p`.
   } else if @changed_at > @listed_at or Clock.monotonic() - @listed_at >= listing_interval {
     @list_folder()
@@ -296,7 +284,7 @@ fn Watcher.handle(edit self, change: Change) {
   }
 
   name = system.decode_file_name(change.name)
-  if change.id == @records_watch and @awaited_marker == name { @awaited_marker = none }
+  if change.id == @records_watch { @marker.note(name) }
   if @scripts_watch != change.id { return }
 
   @open_files.note(name, change.kind, change.move_id)
@@ -327,28 +315,6 @@ pub fn Watcher.list_folder(edit self) {
 // Leaves out `changed`, which a new mode or another hard link also moves.
 fn stats_of(listing: List<Listed>?) -> List<(Text, io.Stat)>? {
   (try listing).map(entry => (copy entry.name, entry.stat))
-}
-
-// The failure isn't lost, since the next snapshot meets it too.
-fn list_scripts(scripts: Path) -> List<Listed>? {
-  opened = io.Folder.open_to_read(scripts) catch _ { return none }
-  names = opened.list_names() catch _ { return none }
-  var listing = List<Listed>()
-  for name in names {
-    if not folder.is_script_name(name) { continue }
-    found = (file_details.metadata_in(opened, name) catch _ { return none }) else continue
-    stat = io.Stat {
-      kind: found.kind,
-      size: found.size,
-      modified: found.modified,
-      device: found.device,
-      inode: found.inode,
-    }
-
-    listing.push(Listed { name, stat, changed: found.changed })
-  }
-
-  listing
 }
 
 // Adding a folder that's already watched gives the same id, so another id means another folder.

@@ -1,3 +1,4 @@
+import file_details
 import system { Disks, FakeDisk, FakeStdout }
 import unix { FakeWatch }
 
