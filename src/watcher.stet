@@ -11,6 +11,7 @@ import unix { Change, Watch }
 import ./folder
 import ./listing { Listed, list_scripts }
 import ./marker { Marker }
+import ./news { News }
 import ./open_files { OpenFiles }
 import ./output { say }
 import ./own_files { records_folder }
@@ -34,17 +35,13 @@ pub type Watcher {
   listing: List<Listed>? = none,  // This is none if the folder can't be listed.
   listed_at: MonotonicTime,
   changed_at: MonotonicTime,
-  is_changed: Bool = true,  // since the last snapshot
-  is_saved: Bool = false,   // whether that was more than, say, a new mode
+  news: News? = :change,  // since the last snapshot
   marker: Marker = Marker(),
   open_files: OpenFiles = OpenFiles(),
 }
-  // So if no change is found before a step's first try, no earlier save is left to earn it more.
-  claim if @is_saved { @is_changed }
-
-  // A change is only forgotten by reading the folder again.
+  // A change or a save is only forgotten by reading the folder again.
   claim every method except [settle, read_folder] {
-    if old @is_changed { @is_changed }
+    (if old @news is not none { @news is not none }) and if old @news == :save { @news == :save }
   }
 
 pub fn Watcher.new(scripts: Path, state: Path, quiet_time: Duration) -> Watcher {
@@ -82,7 +79,7 @@ pub fn Watcher.new(scripts: Path, state: Path, quiet_time: Duration) -> Watcher 
 pub fn Watcher.settle(edit self) -> Snapshot? {
   // The snapshot is the last one that was read, and no change was found after reading it.
   claim if succeeds and result is some(snapshot) {
-    (last Watcher.read_folder returned found and found == snapshot) and not @is_changed
+    (last Watcher.read_folder returned found and found == snapshot) and @news is none
   }
 
   claim before Watcher.read_folder(_, now) { last Clock.monotonic returned time and time == now }
@@ -131,11 +128,10 @@ fn Watcher.read_folder(edit self, now: ProofOnly<MonotonicTime>) -> Snapshot? {
       and (after take_snapshot returned _ {
         Watcher.list_folder returned _ and Watcher.has_changed returned false
       })
-      and not @is_changed
+      and @news is none
   }
 
-  @is_changed = false
-  @is_saved = false
+  @news = none
   snapshot = take_snapshot(@scripts)
   @list_folder()
   if @has_changed() { none } else { snapshot }
@@ -174,30 +170,30 @@ fn Watcher.is_open(self, name: Str) -> Bool {
 
 // Waits until a script changes, the watcher is woken or the task is canceled.
 pub fn Watcher.wait_for_news(edit self) {
-  while not (@is_changed or tasks.is_canceled() or wake.is_pending(@state)) {
+  while @news is none and not (tasks.is_canceled() or wake.is_pending(@state)) {
     @poll(listing_interval)
   }
 }
 
 // Waits until a script is saved or removed. Returns false if the task is canceled first.
 pub fn Watcher.wait_for_save(edit self) -> Bool {
-  claim if succeeds { result == @is_saved }
+  claim if succeeds { result == (@news == :save) }
 
-  while not (@is_saved or tasks.is_canceled()) { @poll(listing_interval) }
-  @is_saved
+  while @news != :save and not tasks.is_canceled() { @poll(listing_interval) }
+  @news == :save
 }
 
 // Whether the last snapshot is out of date.
 pub fn Watcher.has_changed(edit self) -> Bool {
-  claim if succeeds { result == @is_changed }
+  claim if succeeds { result == (@news is not none) }
   claim if succeeds and not result {
     Watcher.renew_watch returned _ and Watcher.read_up_to_now returned _
   }
 
   // The path may lead to another folder by now. Asking costs far less than a listing.
   @renew_watch()
-  if not @is_changed { tasks.uncanceled(forever, () => @read_up_to_now()) }
-  @is_changed
+  if @news is none { tasks.uncanceled(forever, () => @read_up_to_now()) }
+  @news is not none
 }
 
 // One read may stop short of a change that's queued behind other events, or time out before it
@@ -207,7 +203,7 @@ fn Watcher.read_up_to_now(edit self) {
 
   // If the marker doesn't come, the listing that falls due meanwhile has to do.
   deadline = Clock.monotonic() + listing_interval
-  while @marker.is_awaited() and not @is_changed and Clock.monotonic() < deadline {
+  while @marker.is_awaited() and @news is none and Clock.monotonic() < deadline {
     @poll(listing_interval)
   }
 }
@@ -231,8 +227,9 @@ fn Watcher.poll(edit self, wait: Duration) {
     after Watch.read(_) returned answer {
       if answer is :ok(changes) {
         every change in changes {
-          (if is_news(change, old @scripts_watch) { @is_changed and Watcher.note_change called })
-            and if change.kind is :events_lost { Watcher.list_folder returned _ }
+          (if is_news(change, old @scripts_watch) {
+            @news is not none and Watcher.note_change called
+          }) and if change.kind is :events_lost { Watcher.list_folder returned _ }
         }
       }
     }
@@ -248,7 +245,7 @@ fn Watcher.poll(edit self, wait: Duration) {
   if not @lock.is_in_place() { fail Problem.state_removed }
   for done, change in changes {
     invariant every at in 0..done {
-      if is_news(changes[at], @scripts_watch) { @is_changed and Watcher.note_change called }
+      if is_news(changes[at], @scripts_watch) { @news is not none and Watcher.note_change called }
     }
 
     @handle(change)
@@ -258,8 +255,8 @@ fn Watcher.poll(edit self, wait: Duration) {
   // `touch` than to apply half of a script.
   if changes.any(change => change.kind is :events_lost) {
     @list_folder()
-    @marker.stop_waiting()   // It may be lost too, and the listing is newer.
-    @is_saved = @is_changed  // Only the events could tell a new mode from a `cp -p`.
+    @marker.stop_waiting()  // It may be lost too, and the listing is newer.
+    @news = news.after_lost_events(@news)
   } else if @changed_at > @listed_at or Clock.monotonic() - @listed_at >= listing_interval {
     @list_folder()
   }
@@ -273,9 +270,9 @@ spec fn is_news(change: Change, scripts_watch: Int?) -> Bool {
 
 fn Watcher.handle(edit self, change: Change) {
   // An event about any other file is no change.
-  claim @is_changed == (old @is_changed or is_news(change, @scripts_watch))
+  claim (@news is not none) == (old @news is not none or is_news(change, @scripts_watch))
   claim (Watcher.note_change called) == is_news(change, @scripts_watch)
-  claim if not is_news(change, @scripts_watch) { @is_saved == old @is_saved }
+  claim if not is_news(change, @scripts_watch) { @news == old @news }
 
   claim if @scripts_watch == change.id {
     last OpenFiles.note(_, noted, kind, move_id) returned _
@@ -288,33 +285,21 @@ fn Watcher.handle(edit self, change: Change) {
   if @scripts_watch != change.id { return }
 
   @open_files.note(name, change.kind, change.move_id)
-  if change.kind is :watch_ended or folder.is_script_name(name) {
-    @note_change()
-    if change.kind is not :metadata_changed | :closed_after_write { @is_saved = true }
-  }
+  if news.in_event(change) is some(found) { @note_change(found) }
 }
 
 // Looks for a change that inotify didn't report.
 pub fn Watcher.list_folder(edit self) {
   claim if succeeds {
     (last list_scripts(path) returned listing and path == @scripts and listing == @listing)
-      and (@listing == old @listing or @is_changed)
+      and (@listing == old @listing or @news is not none)
   }
 
   @renew_watch()
   listing = list_scripts(@scripts)
-  if listing != @listing {
-    @note_change()
-    if stats_of(listing) != stats_of(@listing) { @is_saved = true }
-  }
-
+  if news.between(@listing, listing) is some(found) { @note_change(found) }
   @listing = listing
   @listed_at = Clock.monotonic()
-}
-
-// Leaves out `changed`, which a new mode or another hard link also moves.
-fn stats_of(listing: List<Listed>?) -> List<(Text, io.Stat)>? {
-  (try listing).map(entry => (copy entry.name, entry.stat))
 }
 
 // Adding a folder that's already watched gives the same id, so another id means another folder.
@@ -331,12 +316,12 @@ fn Watcher.renew_watch(edit self) {
   if @scripts_watch is some(old_id) { _ = Watch.remove(@inotify, old_id) }
   @scripts_watch = id
   @open_files = OpenFiles()
-  @note_change()
+  @note_change(:change)
 }
 
-fn Watcher.note_change(edit self) {
-  claim @is_changed and last Clock.monotonic returned now and now == @changed_at
+fn Watcher.note_change(edit self, found: News) {
+  claim @news is not none and last Clock.monotonic returned now and now == @changed_at
 
-  @is_changed = true
+  if @news != :save { @news = found }
   @changed_at = Clock.monotonic()
 }

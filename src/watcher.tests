@@ -85,7 +85,7 @@ test "a change that inotify misses is found by listing the folder" {
   with Watch = DeafWatch {} {
     write_script("2.sql", "newer")
     tasks.limit_waits(2s, () => watcher.wait_for_news())
-    expect watcher.is_changed and watcher.settled() == "old newer"
+    expect watcher.news is not none and watcher.settled() == "old newer"
   }
 }
 
