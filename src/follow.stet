@@ -45,7 +45,7 @@ pub fn watch(setup: Setup, report: fn(Outcome)) {
   while catch_up(setup, edit watcher) is some(outcome) {
     report(outcome)
     if outcome is not :not_done(_, _) {
-      watcher.wait_for_news()
+      watcher.wait_for_change_or_wake()
     } else if not watcher.wait_for_save() {
       return
     }

@@ -1,7 +1,6 @@
 // What has happened to the scripts. This is the one place that decides what counts as a save.
 import io
-import system
-import unix { Change }
+import unix { ChangeKind }
 import ./folder
 import ./listing { Listed }
 
@@ -12,10 +11,9 @@ pub type News =
   | save    // A script was written, touched, added, renamed or removed.
 
 // Returns none unless an event in the folder of scripts is about a script or the whole folder.
-pub fn in_event(event: Change) -> News? {
-  name = system.decode_file_name(event.name)
-  if event.kind is not :watch_ended and not folder.is_script_name(name) { return none }
-  if event.kind is :metadata_changed | :closed_after_write { :change } else { :save }
+pub fn in_event(name: Str, kind: ChangeKind) -> News? {
+  if kind is not :watch_ended and not folder.is_script_name(name) { return none }
+  if kind is :metadata_changed | :closed_after_write { :change } else { :save }
 }
 
 // Returns none if the listings are the same.

@@ -169,7 +169,7 @@ fn Watcher.is_open(self, name: Str) -> Bool {
 }
 
 // Waits until a script changes, the watcher is woken or the task is canceled.
-pub fn Watcher.wait_for_news(edit self) {
+pub fn Watcher.wait_for_change_or_wake(edit self) {
   while @news is none and not (tasks.is_canceled() or wake.is_pending(@state)) {
     @poll(listing_interval)
   }
@@ -285,7 +285,7 @@ fn Watcher.handle(edit self, change: Change) {
   if @scripts_watch != change.id { return }
 
   @open_files.note(name, change.kind, change.move_id)
-  if news.in_event(change) is some(found) { @note_change(found) }
+  if news.in_event(name, change.kind) is some(found) { @note_change(found) }
 }
 
 // Looks for a change that inotify didn't report.
@@ -316,7 +316,7 @@ fn Watcher.renew_watch(edit self) {
   if @scripts_watch is some(old_id) { _ = Watch.remove(@inotify, old_id) }
   @scripts_watch = id
   @open_files = OpenFiles()
-  @note_change(:change)
+  @note_change(:change)  // The next listing shows whether it's a save.
 }
 
 fn Watcher.note_change(edit self, found: News) {

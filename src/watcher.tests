@@ -84,7 +84,7 @@ test "a change that inotify misses is found by listing the folder" {
   var watcher = start()
   with Watch = DeafWatch {} {
     write_script("2.sql", "newer")
-    tasks.limit_waits(2s, () => watcher.wait_for_news())
+    tasks.limit_waits(2s, () => watcher.wait_for_change_or_wake())
     expect watcher.news is not none and watcher.settled() == "old newer"
   }
 }
@@ -201,9 +201,9 @@ test "whatever happens to other files and to the events, only a script's change 
 }
 
 // Whether the wait ends within a minute.
-fn Watcher.hears_news(edit self) -> Bool {
+fn Watcher.stops_waiting(edit self) -> Bool {
   began_at = Clock.monotonic()
-  tasks.limit_waits(1m, () => @wait_for_news())
+  tasks.limit_waits(1m, () => @wait_for_change_or_wake())
   Clock.monotonic() - began_at < 1m
 }
 
@@ -212,7 +212,7 @@ test "lost events neither wake a watcher nor lose the user's answer" {
   is_answered = each(false, true)
   if is_answered { wake.send("state") }
   watcher.lose_events()
-  expect watcher.hears_news() == is_answered
+  expect watcher.stops_waiting() == is_answered
 }
 
 // Linux doesn't say whether another user's files are open, so inotify's events have to do.
@@ -379,5 +379,5 @@ test "a watcher stops once its state is removed, moved or replaced" {
     io.save("state/records/.instep-lock", "")
   }
 
-  expect tasks.limit_waits(2s, () => watcher.wait_for_news()) fails :state_removed
+  expect tasks.limit_waits(2s, () => watcher.wait_for_change_or_wake()) fails :state_removed
 }
