@@ -31,7 +31,6 @@ There are no open questions. A *mark* is the words `loses data` on a script's se
 - Any change to a script's instructions or tables is an edit, even to its spacing or line endings. A
   change to the comments above `--! up` isn't. A renamed script has vanished, and is also new.
 - Hidden files are ignored, so a script that's renamed to one has vanished.
-- A missing folder changes nothing. An empty one undoes everything, with the usual pauses.
 - A script is malformed if it isn't a regular UTF-8 file (a link isn't, nor is a folder named x.sql),
   has an unknown `--!` line, has anything but comments above `--! up`, or has a missing or blank
   section. A section with nothing to do needs a comment.
@@ -76,8 +75,6 @@ There are no open questions. A *mark* is the words `loses data` on a script's se
 - Only the saved undo instructions are ever run, even if they're wrong. The user then undoes the
   script by hand, and says so with `resolve`.
 - A command that can't be started changes nothing, and leaves nothing uncertain.
-- A process that the command leaves running is killed after 2 seconds, and the step is uncertain,
-  whatever the exit code.
 
 ### The state folder
 - Only one `watch` or `sync` can use a state folder at a time. While steps are running or waiting
