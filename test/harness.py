@@ -73,6 +73,11 @@ class Project:
     def start(self, *arguments, **options):
         return Running(self, arguments, options)
 
+    def shell(self, commands):
+        """Runs commands as a user would paste them, and returns their output."""
+        commands = 'instep() { "$PROGRAM" "$@"; }\n' + commands
+        return subprocess.check_output(["sh", "-ec", commands], cwd=self.folder, text=True)
+
     def git(self, *arguments):
         command = ["git", "-c", "user.name=test", "-c", "user.email=test@example.com", *arguments]
         return subprocess.check_output(command, cwd=self.folder, text=True)

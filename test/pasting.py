@@ -1,7 +1,6 @@
 #!/usr/bin/env python3
 """Pastes a command that instep suggests, whatever the script and the state folder are called."""
 import os
-import subprocess
 
 from harness import Project
 
@@ -11,8 +10,7 @@ def fail_and_paste(name, state):
     project = Project()
     project.write_script(os.fsdecode(name), "false")
     advice = project.run("--state", state, "sync", "sh", "-e", code=4).stdout
-    line = 'instep() { "$PROGRAM" "$@"; }; ' + advice.split("none of them, run: ")[1]
-    answer = subprocess.check_output(["sh", "-c", line], cwd=project.folder, text=True)
+    answer = project.shell(advice.split("none of them, run: ")[1])
     assert answer.endswith(".sql is undone\n"), answer
     return answer
 
