@@ -16,12 +16,12 @@ There are no open questions. A *mark* is the words `loses data` on a script's se
 6. **Sparing.** A script that I didn't touch is left alone, unless it shares a table with one that has
    to move. Changing only marks never undoes or applies anything.
 7. **Settling.** Nothing runs while a script is still changing or is malformed.
-8. **Retries.** A step is only retried after it has failed with a `--rolled-back` code, at most
-   `--retries` times each time that it's planned, and never if it ran on an approval. A signal, a
-   change to the scripts or a crash during the wait ends the retries for good, and leaves the step as
-   its last try did: an apply has changed nothing, and an undo is uncertain. Once its tries have ended,
-   the watcher doesn't run it again until I've saved or removed a script, approved or resolved since
-   its first try began.
+8. **Retries.** A step is only retried after it has failed with a `--rolled-back` code, and at most
+   `--retries` times each time that it's planned. An approval never covers a retry, even of a harmless
+   step in an approved plan. A signal, a change to the scripts or a crash during the wait ends the
+   retries for good, and leaves the step as its last try did: an apply has changed nothing, and an undo
+   is uncertain. Once its tries have ended, the watcher doesn't run it again until I've saved or removed
+   a script, approved or resolved since its first try began.
 9. **Looking.** `plan` never changes anything.
 10. **Privacy.** Other users can't read my scripts through the state folder.
 11. **Git.** instep never hides a file of mine from git, and never offers git a copy of a script.
@@ -63,17 +63,16 @@ There are no open questions. A *mark* is the words `loses data` on a script's se
   was paused and hasn't been approved.
 - A plan's code is the first eight hex digits of the SHA-256 of all its steps' codes, in order. While
   it's paused, no other code is accepted, even that of its only step.
-- The first `watch` or `sync` to read the records ends any pause, and spends any approval before its
-  first step. One that ends sooner, as when it's stopped while the folder settles, leaves both waiting.
-  A step's approval then only counts if that step is the very next thing that's done, and never under
-  `--ask-first`. A plan's only counts if all the steps' codes are the same, which a change to marks
-  can alter. It also lapses if nothing can be planned, because the folder is unreadable, a step is
-  uncertain or a record is damaged.
+- A pause ends by itself when `watch` or `sync` finds that the folder no longer calls for it.
+- The first `watch` or `sync` to read the records spends any approval, before it runs a step. One that
+  ends sooner, as when it's stopped while the folder settles, leaves it waiting. A step's approval then
+  only counts if that step is the very next thing that's done, and never under `--ask-first`. A plan's
+  only counts if all the steps' codes are the same, which a change to marks can alter. A plan's also
+  lapses if nothing can be planned, because the scripts are unreadable, a step is uncertain or the
+  state folder is damaged.
 
 ### The command
 - `--rolled-back` codes go from 1 to 127.
-- Only the saved undo instructions are ever run, even if they're wrong. The user then undoes the
-  script by hand, and says so with `resolve`.
 - A command that can't be started changes nothing, and leaves nothing uncertain.
 
 ### The state folder
@@ -88,8 +87,8 @@ There are no open questions. A *mark* is the words `loses data` on a script's se
 - Every file and folder that instep makes is private to the user, including a new state folder and any
   missing ones above it. So other users can't run `status` or `show` on it. If a copy of a script that
   was already there can't be made private, as when it's another user's, nothing runs.
-- At the top of the state folder, the name `instructions` is reserved. `watch` and `sync` also remove
-  that file's drafts, and an empty `watcher.lock` with any empty `wake` or `.marker-N` beside it. They
-  leave a `pause.json` there alone.
-- While an older watcher holds that `watcher.lock`, `watch` and `sync` are refused, and `approve` and
-  `resolve` still wake it. That version's own commands don't notice a newer watcher.
+- The name `instructions` is reserved at the top of the state folder, as README.md warns. `watch` and
+  `sync` also remove that file's drafts, and an empty `watcher.lock` with any empty `wake` or
+  `.marker-N` beside it. They leave a `pause.json` there alone.
+- While a watcher with the flat layout holds that `watcher.lock`, `watch` and `sync` are refused, and
+  `approve` and `resolve` still wake it. That version's own commands don't notice a newer watcher.
